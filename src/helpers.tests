@@ -1,7 +1,9 @@
 // Grids and tables that several modules' tests use.
 import random
 import ./color_table { ColorTable }
-import ./grid { Grid }
+import ./grid { Grid, gray }
+import ./inks { InkLimit }
+import ./paper { Paper }
 
 // Returns a grid with lines at 0, 255 and these levels, which may be in any order.
 pub fn grid_with(inner: [u8]) -> Grid {
@@ -15,4 +17,36 @@ pub fn random_table(grid: Grid, seed: u8) -> ColorTable {
   ColorTable.filled_by(grid, _ => {
     [u8(rng.below(256)), u8(rng.below(256)), u8(rng.below(256)), u8(rng.below(256))]
   })
+}
+
+// Returns a random table in which about half of the gray entries use only black ink.
+pub fn random_source(grid: Grid, seed: u8) -> ColorTable {
+  var source = random_table(grid, seed)
+  for line in 0..grid.levels.size {
+    edit entry = source.entries[grid.node(line, line, line)]
+    if entry[0] % 2 == 0 { entry = [0, 0, 0, entry[3]] }
+  }
+
+  source
+}
+
+pub fn paper_of(
+  source: ColorTable,
+  ink_limit: InkLimit = 1020,
+  tolerance: u8 = 0,
+  name: Str = "plain",
+) -> Paper {
+  Paper { name, ink_limit, tolerance, source: Frozen.of(source) }
+}
+
+// Checks the rules for white, grays and the ink limit, by what the printer would do.
+pub fn expect_protected(paper: Paper, reduced: ColorTable) {
+  expect reduced.lookup(gray(255)) == [0, 0, 0, 0]
+  for level in 0..256 {
+    if paper.source.lookup(gray(u8(level)))[..3] == [0, 0, 0] {
+      expect reduced.lookup(gray(u8(level)))[..3] == [0, 0, 0]
+    }
+  }
+
+  for entry in reduced.entries { expect entry.sum(ink => Int(ink)) <= paper.ink_limit }
 }

@@ -1,0 +1,40 @@
+// A paper type, and how far a table strays from what that paper wants.
+import ./color_table { ColorTable }
+import ./grid { Color, white }
+import ./inks { InkLimit, Inks, difference, limited, no_ink }
+
+pub data Paper {
+  name: Text,
+  ink_limit: InkLimit,
+  tolerance: u8,
+  source: Frozen<ColorTable>,  // Groups of papers are copied often, and this is large.
+}
+
+// Returns what the paper should ideally get for any color: its source within its ink limit, and
+// nothing for white.
+pub fn Paper.wanted(self, color: Color) -> Inks {
+  if color == white { no_ink } else { limited(@source.lookup(color), @ink_limit) }
+}
+
+// One source entry's color, and the inks that are wanted there.
+pub data Sample { color: Color, wanted: Inks }
+
+pub fn Paper.sample_count(self) -> Int { @source.entries.size }
+
+pub fn Paper.sample(self, node: Int) -> Sample {
+  color = @source.grid.color(node)
+  wanted = if color == white { no_ink } else { limited(@source.entries[node], @ink_limit) }
+  Sample { color, wanted }
+}
+
+pub fn Sample.error_in(self, reduced: ColorTable) -> Int {
+  difference(reduced.lookup(@color), @wanted)
+}
+
+pub fn Paper.tolerates(self, reduced: ColorTable) -> Bool {
+  for node in 0..@sample_count() {
+    if @sample(node).error_in(reduced) > @tolerance { return false }
+  }
+
+  true
+}
