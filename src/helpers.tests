@@ -50,3 +50,13 @@ pub fn expect_protected(paper: Paper, reduced: ColorTable) {
 
   for entry in reduced.entries { expect entry.sum(ink => Int(ink)) <= paper.ink_limit }
 }
+
+pub fn csv_of(source: ColorTable) -> Text {
+  var text = "r,g,b,c,m,y,k\n"
+  for node, inks in source.entries {
+    at = source.grid.color(node)
+    text.add("{at.red},{at.green},{at.blue},{inks[0]},{inks[1]},{inks[2]},{inks[3]}\n")
+  }
+
+  text
+}
