@@ -8,16 +8,18 @@ import ./output
 import ./paper { Paper }
 import ./placement { LineCount }
 import ./plan
+import ./report
 
 // Refits dense color tables for a smaller printer. FOLDER holds papers.csv and the tables it names.
 data Options {
   folder: cli.File,
   lines: LineCount,  // how many grid lines the printer has on each axis
   out: cli.File,     // where to write the reduced tables
+  top: Size = 5,     // how many shifted colors to list for each paper
 }
 
 Options is cli.Cli {
-  folder as "FOLDER", lines as "--lines N", out as "-o --out FILE"
+  folder as "FOLDER", lines as "--lines N", out as "-o --out FILE", top as "--top N"
 }
 
 const list_name = "papers.csv"
@@ -54,5 +56,15 @@ fn main() -> u8 {
   papers = read_papers(options.folder.path(), out) catch e { return io.report(2, "refit: {e}") }
   chosen = plan.make(papers, options.lines)
   io.save(out, output.encode(papers, chosen)) catch e { return io.report(3, "refit: {e}") }
+  io.write_stdout(report.describe(papers, chosen, options.top)) catch e {
+    return io.report(3, "refit: the tables were written, but the report was lost: {e}")
+  }
+
+  for at, paper in papers {
+    if not paper.tolerates(chosen.tables[chosen.table_of[at]]) {
+      Log.line("refit: warning: {paper.name} is over its tolerance, even with a table of its own")
+    }
+  }
+
   0
 }

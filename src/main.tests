@@ -1,5 +1,7 @@
 // These tests run the real main on a simulated machine.
 import server/scenarios { CommandResult, check_all_or_nothing, read_file, run_command, write_file }
+import ./color_table { ColorTable }
+import ./helpers { csv_of, grid_with }
 
 const header = "paper,file,ink_limit,tolerance\n"
 
@@ -36,11 +38,34 @@ fn expect_refusal(arguments: Str, exit_code: u8, message: Str) {
 
 test "the output has the grid, and each table with its papers" with scenarios {
   with_papers("plain,plain.csv,400,0", () => {
-    expect run_command(command).exit_code == 0
+    expect run_command(command) == CommandResult {
+      stdout: """
+        Grid lines: 0 255
+
+        paper  table  ink limit  entries cut  tolerance  worst  mean
+        plain      1        400            1          0      0  0.00  white cleared
+
+        """,
+    }
+
     expect read_file("out.json")
       == `{"grid":[0,255],"tables":[{"papers":["plain"],"entries":[[0,0,0,255],[200,200,0,0],`
         + `[200,0,200,0],[200,0,0,0],[0,200,200,0],[0,200,0,0],[0,0,200,0],[0,0,0,0]]}]}`
         + "\n"
+  })
+}
+
+test "a paper that misses its tolerance alone is written, with a warning" with scenarios {
+  with_papers("spot,spot.csv,400,1", () => {
+    var spot = ColorTable.filled_by(grid_with([128]), _ => [0, 0, 0, 0])
+    spot.entries[13] = [0, 0, 0, 80]
+    write_file("in/spot.csv", csv_of(spot))
+    result = run_command("{command} --top 1")
+    expect result.exit_code == 0
+    expect result.stdout.ends_with("spot      80  128,128,128  0,0,0,80     0,0,0,0\n")
+    expect result.stderr
+      == "refit: warning: spot is over its tolerance, even with a table of its own\n"
+    expect read_file("out.json") != "earlier"
   })
 }
 
