@@ -26,3 +26,32 @@ test "a rich black stays rich if a line separates it from the black-only grays" 
 test "a rich black gives way if a black-only gray is in its cell" {
   expect sampled(grid_with([192]), rich_black_paper()).lookup(gray(0)) == [0, 0, 0, 255]
 }
+
+test "a fitted table protects white, grays and the limit for every paper in it" (
+  dense: [[u8; 2]; 2],
+  coarse: [u8; 2],
+  seeds: [u8; 2],
+  ink_limits: [InkLimit; 2],
+) {
+  group = [0, 1].map(at => paper_of(random_source(grid_with(dense[at]), seeds[at]), ink_limits[at]))
+  reduced = fitted(grid_with(coarse), group)
+  for paper in group { expect_protected(paper, reduced) }
+}
+
+test "a source that fits on the grid is kept exactly" (inner: [u8; 3], seed: u8, limit: InkLimit) {
+  paper = paper_of(random_source(grid_with(inner), seed), limit)
+  expect paper.tolerates(fitted(grid_with(inner), [paper]))
+}
+
+// Its black ink falls away fast, so a straight line through it would start well below `solid`.
+fn steep_paper(solid: u8) -> Paper {
+  paper_of(ColorTable.filled_by(grid_with([64, 128, 192]), at => {
+    [0, 0, 0, if at == gray(0) { solid } else { 0 }]
+  }))
+}
+
+test "pure black isn't lightened, alone or in a shared table" {
+  coarse = grid_with([])
+  expect fitted(coarse, [steep_paper(240)]).lookup(gray(0)) == [0, 0, 0, 240]
+  expect fitted(coarse, [steep_paper(240), steep_paper(250)]).lookup(gray(0)) == [0, 0, 0, 250]
+}

@@ -16,6 +16,10 @@ pub fn Paper.wanted(self, color: Color) -> Inks {
   if color == white { no_ink } else { limited(@source.lookup(color), @ink_limit) }
 }
 
+// Errors are divided by this to compare them across papers. The result is above 1 just when the
+// error is over the tolerance, and the half keeps that true for a tolerance of 0.
+pub fn Paper.allowance(self) -> F64 { F64(@tolerance) + 0.5 }
+
 // One source entry's color, and the inks that are wanted there.
 pub data Sample { color: Color, wanted: Inks }
 

@@ -13,6 +13,6 @@ pub data Plan {
 
 pub fn make(papers: [Paper], lines: LineCount) -> Plan {
   grid = placement.choose_grid(papers, lines)
-  tables = papers.map(paper => fit.sampled(grid, paper))
+  tables = papers.map(paper => fit.fitted(grid, [paper]))
   Plan { grid, tables, table_of: List.filled_by(papers.size, at => at) }
 }
