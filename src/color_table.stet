@@ -1,7 +1,7 @@
 // A table of inks at a grid's nodes. The dense sources and the printer's small tables are both
 // this.
 import ./grid { Color, Grid }
-import ./inks { Inks, no_ink }
+import ./inks { Inks, is_black_only, no_ink }
 
 pub data ColorTable { grid: Grid, entries: List<Inks> } where entries.size == grid.node_count()
 
@@ -24,4 +24,13 @@ pub fn ColorTable.lookup(self, color: Color) -> Inks {
   }
 
   mixed
+}
+
+// Returns true if every entry that's mixed into this color uses only black ink. That's stricter
+// than testing what `lookup` gives, in which a trace of color may have been rounded away.
+pub fn ColorTable.mixes_only_black(self, color: Color) -> Bool {
+  blend = @grid.blend(color)
+  [0, 1, 2, 3].all(
+    corner => blend.weights[corner] == 0 or is_black_only(@entries[blend.nodes[corner]])
+  )
 }

@@ -28,7 +28,7 @@ pub fn Constraints.new(grid: Grid, group: [Paper]) -> Constraints {
 }
 
 fn has_black_only_gray(group: [Paper], level: u8) -> Bool {
-  group.any(paper => is_black_only(paper.source.lookup(gray(level))))
+  group.any(paper => paper.source.mixes_only_black(gray(level)))
 }
 
 // Returns the most ink that a paper uses for the color black, of those that use only black ink for

@@ -1,7 +1,9 @@
 // Chooses a reduced table's entries.
+import arrays
 import ./color_table { ColorTable }
 import ./constraints { Constraints }
 import ./grid { Grid }
+import ./inks { difference }
 import ./inks { no_ink }
 import ./least_squares { Equations }
 import ./paper { Paper, Sample }
@@ -16,15 +18,66 @@ pub fn sampled(grid: Grid, paper: Paper) -> ColorTable {
   ColorTable { grid, entries }
 }
 
+// The search gives up after this many rounds in a row that don't lower the worst error.
+const patience = 40
+
 // Returns a table for these papers to share, or for one to have alone.
+//
+// It starts with the table that's closest on average. While that's outside a tolerance, each round
+// adds weight to the worst entries and fits again, which gives up some of the average for them.
 pub fn fitted(grid: Grid, group: [Paper]) -> ColorTable {
   require group.size > 0
 
   constraints = Constraints.new(grid, group)
-  var reduced = sampled(grid, group[0])
-  equations_for(grid, group).relax(constraints, edit reduced.entries)
-  reduced
+  var equations = equations_for(grid, group), reduced = sampled(grid, group[0])
+  var best = reduced, best_excess = F64.infinity(), best_round = 0, round = 0
+  while round - best_round <= patience {
+    round += 1
+    equations.relax(constraints, edit reduced.entries)
+    excess = worst_excess(group, reduced)
+    if excess < best_excess { (best, best_excess, best_round) = (reduced, excess, round) }
+    if excess < 1.0 { break }
+    for paper in group {
+      add_misses(edit equations, paper, reduced, max(1.0, 0.8 * excess))
+    }
+  }
+
+  best
 }
+
+// Returns the largest error, as a multiple of its paper's allowance.
+fn worst_excess(group: [Paper], reduced: ColorTable) -> F64 {
+  var worst = 0.0
+  for paper in group {
+    var error = 0
+    for node in 0..paper.sample_count() { error = max(error, paper.sample(node).error_in(reduced)) }
+    worst = max(worst, F64(error) / paper.allowance())
+  }
+
+  worst
+}
+
+// Adds weight to each ink of each entry whose excess is above `bar`. The steps are small and equal,
+// since growing ones make the fit swing from one side of a narrow tolerance to the other.
+fn add_misses(edit equations: Equations, paper: Paper, reduced: ColorTable, bar: F64) {
+  // In a denser source, an entry has more neighbors to outweigh. These numbers came from trials.
+  density = F64(paper.sample_count()) / F64(reduced.entries.size)
+  extra = max(2.0, density / 25.0) * weight_of(paper)
+  allowed = bar * paper.allowance()
+  for node in 0..paper.sample_count() {
+    sample = paper.sample(node)
+    printed = reduced.lookup(sample.color)
+    if F64(difference(printed, sample.wanted)) <= allowed { continue }
+    weight = arrays.map([0, 1, 2, 3], ink => {
+      if (F64(printed[ink]) - F64(sample.wanted[ink])).abs() > allowed { extra } else { 0.0 }
+    })
+
+    equations.add(reduced.grid, sample, weight)
+  }
+}
+
+// A stricter paper counts for more.
+fn weight_of(paper: Paper) -> F64 { 1.0 / paper.allowance().powi(2) }
 
 // A node's own color counts for this much of a source entry. Where a source has few entries near a
 // node, that stops it from swinging far to suit them.
@@ -33,7 +86,7 @@ const anchor_weight = 0.1
 fn equations_for(grid: Grid, group: [Paper]) -> Equations {
   var equations = Equations.new(grid)
   for paper in group {
-    weight = 1.0 / paper.allowance().powi(2)
+    weight = weight_of(paper)
     for node in 0..paper.sample_count() { equations.add(grid, paper.sample(node), [weight; 4]) }
     for node in 0..grid.node_count() {
       color = grid.color(node)

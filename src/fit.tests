@@ -1,4 +1,5 @@
-import ./grid { gray }
+import random
+import ./grid { Color, gray }
 import ./helpers { expect_protected, grid_with, paper_of, random_source }
 import ./inks { InkLimit }
 
@@ -43,6 +44,12 @@ test "a source that fits on the grid is kept exactly" (inner: [u8; 3], seed: u8,
   expect paper.tolerates(fitted(grid_with(inner), [paper]))
 }
 
+test "a gray made of colored inks keeps them, though they round to nothing near white" {
+  composite = paper_of(ColorTable.filled_by(grid_with([128]), at => [(255 - at.red) / 4; 4]))
+  expect composite.source.lookup(gray(254)) == [0, 0, 0, 0]
+  expect fitted(grid_with([128]), [composite]).lookup(gray(128)) == [31, 31, 31, 31]
+}
+
 // Its black ink falls away fast, so a straight line through it would start well below `solid`.
 fn steep_paper(solid: u8) -> Paper {
   paper_of(ColorTable.filled_by(grid_with([64, 128, 192]), at => {
@@ -54,4 +61,39 @@ test "pure black isn't lightened, alone or in a shared table" {
   coarse = grid_with([])
   expect fitted(coarse, [steep_paper(240)]).lookup(gray(0)) == [0, 0, 0, 240]
   expect fitted(coarse, [steep_paper(240), steep_paper(250)]).lookup(gray(0)) == [0, 0, 0, 250]
+}
+
+test "the average gives way to bring one entry within the tolerance" {
+  // The closest table on average is almost blank, and misses this entry by about 20.
+  spike = Color { red: 96, green: 160, blue: 32 }
+  source = ColorTable.filled_by(grid_with([32, 64, 96, 128, 160, 192, 224]), at => {
+    [0, 0, 0, if at == spike { 20 } else { 0 }]
+  })
+
+  paper = paper_of(source, tolerance: 12)
+  expect paper.tolerates(fitted(grid_with([128]), [paper]))
+}
+
+// Returns a paper that's within `noise` of the hidden table. It's nearly always on the high side,
+// so a fit that follows the average misses the rest.
+fn noisy_paper(hidden: ColorTable, noise: u8, edit rng: random.Rng) -> Paper {
+  source = ColorTable.filled_by(grid_with([32, 64, 96, 128, 160, 192, 224]), at => {
+    arrays.map(hidden.lookup(at), amount => {
+      if rng.below(30) == 0 { amount - min(amount, noise) } else { amount + noise }
+    })
+  })
+
+  paper_of(source, tolerance: noise + 1)
+}
+
+test "two papers share when a table exists that has one step to spare" {
+  var rng = random.new(each(0..10))
+  var hidden = ColorTable.filled_by(grid_with([128]), _ => {
+    arrays.map([0; 4], _ => u8(30 + rng.below(190)))
+  })
+
+  hidden.entries[26] = [0, 0, 0, 0]
+  group = [noisy_paper(hidden, 3, edit rng), noisy_paper(hidden, 8, edit rng)]
+  reduced = fitted(hidden.grid, group)
+  for paper in group { expect paper.tolerates(reduced) }
 }

@@ -42,9 +42,13 @@ pub fn paper_of(
 // Checks the rules for white, grays and the ink limit, by what the printer would do.
 pub fn expect_protected(paper: Paper, reduced: ColorTable) {
   expect reduced.lookup(gray(255)) == [0, 0, 0, 0]
-  for level in 0..256 {
-    if paper.source.lookup(gray(u8(level)))[..3] == [0, 0, 0] {
-      expect reduced.lookup(gray(u8(level)))[..3] == [0, 0, 0]
+  levels = paper.source.grid.levels
+  for line, level in levels {
+    if not has_black_only_entry(paper.source, line) { continue }
+    is_next_too = level < 255 and has_black_only_entry(paper.source, line + 1)
+    last = if is_next_too { levels[line + 1] } else { level }
+    for between in Int(level)..=Int(last) {
+      expect reduced.lookup(gray(u8(between)))[..3] == [0, 0, 0]
     }
   }
 
@@ -59,4 +63,8 @@ pub fn csv_of(source: ColorTable) -> Text {
   }
 
   text
+}
+
+fn has_black_only_entry(source: ColorTable, line: Int) -> Bool {
+  source.entries[source.grid.node(line, line, line)][..3] == [0, 0, 0]
 }

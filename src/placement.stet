@@ -1,12 +1,70 @@
 // Chooses where the shared grid's lines go.
+import parallel
+import random
+import ./fit
 import ./grid { Grid }
-import ./paper { Paper }
+import ./paper { Paper, Sample }
 
 // How many lines the printer's grid has on each axis.
 pub type LineCount = Int where 2 <= it <= 256
 
+// Starts with evenly spaced lines. Then it takes each inner line out in turn, and puts it back
+// wherever it removes the most error, until no such move helps. So lines drift from the levels that
+// interpolate well to those where the errors are worst.
 pub fn choose_grid(papers: [Paper], count: LineCount) -> Grid {
-  Grid.new(spread(candidate_levels(papers, count), count))
+  candidates = candidate_levels(papers, count)
+  probes = papers.map(paper => probes_of(paper))
+  var levels = spread(candidates, count)
+  var cost = cost_of(levels, papers, probes), has_moved = true
+  while has_moved {
+    has_moved = false
+    for line in 1..count - 1 {
+      unused = candidates.filter(level => not levels.has(level))
+      trials = unused.map(level => moved(levels, line, level))
+      costs = parallel.map(trials, trial => cost_of(trial, papers, probes))
+      if costs.find_min_by(each => each) is some(best) and costs[best] < cost {
+        (levels, cost, has_moved) = (trials[best], costs[best], true)
+      }
+    }
+  }
+
+  Grid.new(levels)
+}
+
+fn moved(levels: [u8], line: Int, level: u8) -> List<u8> {
+  var others = copy levels
+  others[line] = level
+  others.sorted()
+}
+
+// Scores a grid by the errors of quick tables on it. The high power lets the worst errors decide.
+// A plain maximum wouldn't do: with two equally bad places, no single move would lower it.
+fn cost_of(levels: [u8], papers: [Paper], probes: [List<Sample>]) -> F64 {
+  grid = Grid.new(copy levels)
+  var cost = 0.0
+  for at, paper in papers {
+    reduced = fit.sampled(grid, paper)
+    for probe in probes[at] {
+      cost += (F64(probe.error_in(reduced)) / paper.allowance()).powi(6)
+    }
+  }
+
+  cost
+}
+
+// Hundreds of grids are tried, so a large source is stood in for by about this many entries. It's
+// enough for all of a source with 33 levels.
+const max_probes = 40_000
+
+fn probes_of(paper: Paper) -> List<Sample> {
+  count = paper.sample_count()
+  if count <= max_probes { return List.filled_by(count, node => paper.sample(node)) }
+
+  // Chance would miss most of the grays, whose errors can be the largest since they're protected.
+  var rng = random.new(1)
+  dense = paper.source.grid
+  List.filled_by(max_probes, _ => paper.sample(rng.below(count)))
+    + List.filled_by(dense.levels.size, line => paper.sample(dense.node(line, line, line)))
 }
 
 // Returns the levels at which some source has entries, in order, since nothing new is known between

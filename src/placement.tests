@@ -1,3 +1,5 @@
+import ./color_table { ColorTable }
+import ./grid { gray }
 import ./helpers { grid_with, paper_of, random_table }
 
 type FewLines = Int where 2 <= it <= 9
@@ -18,4 +20,42 @@ test "spare lines split the widest gaps" {
   papers = [paper_of(random_table(grid_with([15]), 1))]
   expect choose_grid(papers, 5).levels == [0, 15, 75, 135, 255]
   expect choose_grid(papers, 256).levels.size == 256
+}
+
+fn every_level(step: Int) -> Grid { grid_with(List.filled_by(255 / step, at => u8(at * step))) }
+
+// Returns an amount that's straight on either side of a bend at this level.
+fn bent(level: u8, bend: u8) -> u8 { bend - min(level, bend) }
+
+test "lines go to the bends, whichever paper and axis they're in" {
+  dense = every_level(15)
+  papers = [
+    paper_of(ColorTable.filled_by(dense, at => [bent(at.red, 30), 0, 0, 0])),
+    paper_of(ColorTable.filled_by(dense, at => [0, bent(at.green, 45), bent(at.blue, 225), 0])),
+  ]
+
+  expect choose_grid(papers, 5).levels == [0, 30, 45, 225, 255]
+}
+
+test "a scarce line goes to the stricter paper" {
+  dense = every_level(15)
+  dark = ColorTable.filled_by(dense, at => [0, 0, 0, bent(at.red, 60)])
+  light = ColorTable.filled_by(dense, at => [0, 0, 0, bent(at.red, 195)])
+  expect choose_grid([paper_of(dark), paper_of(light, tolerance: 50)], 3).levels == [0, 60, 255]
+  expect choose_grid([paper_of(dark, tolerance: 50), paper_of(light)], 3).levels == [0, 195, 255]
+}
+
+test "a line separates a rich black from the black-only grays" {
+  rich = ColorTable.filled_by(every_level(15), at => {
+    amount = bent(max(at.red, max(at.green, at.blue)), 30) * 4
+    [amount, amount, amount, 255 - at.red]
+  })
+
+  expect choose_grid([paper_of(rich)], 3).levels == [0, 30, 255]
+}
+
+test "a bend is found in a source that's too large to try whole" {
+  large = paper_of(ColorTable.filled_by(every_level(7), at => [0, 0, 0, bent(at.blue, 49)]))
+  expect large.sample_count() > max_probes
+  expect choose_grid([large], 3).levels == [0, 49, 255]
 }
