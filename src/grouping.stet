@@ -72,7 +72,7 @@ fn Search.place_any_way(
   next = @most_constrained(waiting, groups, is_tolerated) else return groups
   others = waiting.filter(paper => paper != next)
   for at in @openings(groups, next) {
-    var grown = groups
+    var grown = copy groups
     grown[at] = joined(groups[at], next)
     if @place_any_way(others, grown, max_groups, is_tolerated) is some(found) { return found }
   }

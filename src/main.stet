@@ -7,19 +7,24 @@ import ./input
 import ./output
 import ./paper { Paper }
 import ./placement { LineCount }
-import ./plan
+import ./plan { Printer, TableCount }
 import ./report
 
 // Refits dense color tables for a smaller printer. FOLDER holds papers.csv and the tables it names.
 data Options {
   folder: cli.File,
-  lines: LineCount,  // how many grid lines the printer has on each axis
-  out: cli.File,     // where to write the reduced tables
-  top: Size = 5,     // how many shifted colors to list for each paper
+  lines: LineCount,    // how many grid lines the printer has on each axis
+  tables: TableCount,  // how many tables it can hold
+  out: cli.File,       // where to write the reduced tables
+  top: Size = 5,       // how many shifted colors to list for each paper
 }
 
 Options is cli.Cli {
-  folder as "FOLDER", lines as "--lines N", out as "-o --out FILE", top as "--top N"
+  folder as "FOLDER",
+  lines as "--lines N",
+  tables as "--tables N",
+  out as "-o --out FILE",
+  top as "--top N"
 }
 
 const list_name = "papers.csv"
@@ -54,7 +59,15 @@ fn main() -> u8 {
   options = cli.read<Options>("refit") catch e { return cli.report(e) }
   out = options.out.path()
   papers = read_papers(options.folder.path(), out) catch e { return io.report(2, "refit: {e}") }
-  chosen = plan.make(papers, options.lines)
+  printer = Printer { lines: options.lines, max_tables: options.tables }
+  chosen = plan.make(papers, printer) catch e {
+    groups = report.describe_groups(papers, e.groups)
+    return io.report(
+      1,
+      "refit: found no way to fit the papers in --tables {options.tables} within their tolerances. They fit in {e.groups.size}: {system.unquoted_line(groups)}",
+    )
+  }
+
   io.save(out, output.encode(papers, chosen)) catch e { return io.report(3, "refit: {e}") }
   io.write_stdout(report.describe(papers, chosen, options.top)) catch e {
     return io.report(3, "refit: the tables were written, but the report was lost: {e}")

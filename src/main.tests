@@ -18,7 +18,7 @@ const plain = """
   255,255,255,0,0,3,0
   """
 
-const command = "in --lines 2 -o out.json"
+const command = "in --lines 2 --tables 2 -o out.json"
 
 // Runs a test's commands on a machine that has these rows in its list of papers.
 fn with_papers(rows: Str, scene: fn()) {
@@ -69,6 +69,25 @@ test "a paper that misses its tolerance alone is written, with a warning" with s
   })
 }
 
+test "similar papers are listed under one table" with scenarios {
+  with_papers("a,plain.csv,500,1\nthin,plain.csv,100,1\nb,plain.csv,499,1", () => {
+    expect run_command(command).exit_code == 0
+    written = read_file("out.json") else ""
+    expect written.contains(`"tables":[{"papers":["a","b"],"entries":[[0,0,0,255],`)
+    expect written.contains(`{"papers":["thin"],"entries":[[0,0,0,100],`)
+  })
+}
+
+test "nothing is written if the printer has too few tables" with scenarios {
+  with_papers("a,plain.csv,500,1\nthin,plain.csv,100,1\nb,plain.csv,499,1", () => {
+    expect_refusal(
+      "in --lines 2 --tables 1 -o out.json",
+      1,
+      "found no way to fit the papers in --tables 1 within their tolerances. They fit in 2: a + b, thin",
+    )
+  })
+}
+
 test "bad input is named, and the last output is kept" with scenarios {
   with_papers("plain,plain.csv,400,0\nmatte,matte.csv,400,0", () => {
     expect_refusal(command, 2, `"in/matte.csv": no such file or folder`)
@@ -85,20 +104,29 @@ test "the output can't replace an input" with scenarios {
   name = each("papers.csv", "plain.csv")
   with_papers("plain,plain.csv,400,0", () => {
     before = read_file("in/{name}")
-    expect_refusal("in --lines 2 -o in/{name}", 2, "\"{name}\": the output would replace it")
+    expect_refusal(
+      "in --lines 2 --tables 2 -o in/{name}",
+      2,
+      "\"{name}\": the output would replace it",
+    )
     expect read_file("in/{name}") == before
   })
 }
 
 test "an output that can't be written is an error" with scenarios {
   with_papers("plain,plain.csv,400,0", () => {
-    expect_refusal("in --lines 2 -o gone/out.json", 3, `"gone/out.json": no such file or folder`)
+    expect_refusal(
+      "in --lines 2 --tables 2 -o gone/out.json",
+      3,
+      `"gone/out.json": no such file or folder`,
+    )
   })
 }
 
-test "a grid needs at least two lines" with scenarios {
+test "a printer needs at least two lines and one table" with scenarios {
   with_papers("plain,plain.csv,400,0", () => {
-    expect run_command("in --lines 1 -o out.json").exit_code == 2
+    expect run_command("in --lines 1 --tables 2 -o out.json").exit_code == 2
+    expect run_command("in --lines 2 --tables 0 -o out.json").exit_code == 2
   })
 }
 

@@ -42,3 +42,15 @@ pub fn Paper.tolerates(self, reduced: ColorTable) -> Bool {
 
   true
 }
+
+// Returns true if the two want inks so far apart, at an entry that both have, that no table could
+// suit them both.
+pub fn Paper.clashes_with(self, other: Paper) -> Bool {
+  if @source.grid.levels != other.source.grid.levels { return false }
+  reach = Int(@tolerance) + other.tolerance
+  for node in 0..@sample_count() {
+    if difference(@sample(node).wanted, other.sample(node).wanted) > reach { return true }
+  }
+
+  false
+}

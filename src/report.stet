@@ -2,6 +2,7 @@
 import unicode
 import ./color_table { ColorTable }
 import ./grid { white }
+import ./grouping { Group }
 import ./inks { Inks, no_ink, total }
 import ./paper { Paper }
 import ./plan { Plan }
@@ -28,6 +29,11 @@ pub fn describe(papers: [Paper], plan: Plan, top: Size) -> Text {
   }
 
   text
+}
+
+// Names the papers in each group, as in "gloss + satin, matte".
+pub fn describe_groups(papers: [Paper], groups: [Group]) -> Text {
+  groups.map(group => group.map(at => papers[at].name).join(" + ")).join(", ")
 }
 
 fn summary_row(paper: Paper, position: Int, errors: [u8]) -> List<Text> {

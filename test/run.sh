@@ -3,12 +3,12 @@
 set -eu
 
 python3 "$(dirname "$0")/../sample/make_papers.py" papers
-"$PROGRAM" papers --lines 9 -o tables.json
+"$PROGRAM" papers --lines 9 --tables 3 -o tables.json
 grep -q '"papers":\["gloss"' tables.json
 
 # A link is another way for the output to name an input.
 ln -s papers/gloss.csv link
 code=0
-"$PROGRAM" papers --lines 9 -o link 2> err || code=$?
+"$PROGRAM" papers --lines 9 --tables 3 -o link 2> err || code=$?
 test "$code" = 2
 grep -q 'the output would replace it' err

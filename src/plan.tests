@@ -1,0 +1,78 @@
+import ./helpers { expect_protected, grid_with, paper_of, random_source }
+import ./inks { InkLimit }
+
+// Returns a paper that wants this much cyan for every color but white.
+fn flat_paper(cyan: u8, tolerance: u8, ink_limit: InkLimit = 1020, inner: [u8] = []) -> Paper {
+  paper_of(ColorTable.filled_by(grid_with(inner), _ => [cyan, 0, 0, 0]), ink_limit, tolerance)
+}
+
+const roomy = Printer { lines: 2, max_tables: 9 }
+
+test "papers share right up to the edge of their tolerances" {
+  sharing = make([flat_paper(100, 2), flat_paper(110, 8)], roomy)
+  expect sharing.table_of == [0, 0]
+  expect sharing.tables[0].entries[0] == [102, 0, 0, 0]
+  expect make([flat_paper(100, 2), flat_paper(111, 8)], roomy).table_of == [0, 1]
+}
+
+test "a paper isn't drawn in by being like a third one" {
+  chain = [flat_paper(100, 5), flat_paper(110, 5), flat_paper(120, 5)]
+  expect make(chain, roomy).table_of == [0, 0, 1]
+}
+
+test "a shared table has the lower limit, and what that costs the other paper counts" {
+  sharing = make([flat_paper(100, 10), flat_paper(100, 10, ink_limit: 90)], roomy)
+  expect sharing.table_of == [0, 0]
+  expect sharing.tables[0].entries[0] == [90, 0, 0, 0]
+  expect make([flat_paper(100, 10), flat_paper(100, 10, ink_limit: 89)], roomy).table_of == [0, 1]
+}
+
+test "sources with different levels can share" {
+  three_lines = Printer { lines: 3, max_tables: 1 }
+  expect make([flat_paper(9, 0), flat_paper(9, 0, inner: [200])], three_lines).table_of == [0, 0]
+}
+
+test "identical papers don't share a table that's outside their tolerance" {
+  twin = flat_paper(100, 3, inner: [200])
+  expect make([twin, twin], roomy).table_of == [0, 1]
+}
+
+test "too few tables is a failure that says what would fit" {
+  papers = [flat_paper(10, 1), flat_paper(50, 1), flat_paper(11, 1), flat_paper(90, 1)]
+  expect make(papers, Printer { lines: 2, max_tables: 2 }) fails TooFewTables {
+    groups: [[0, 2], [1], [3]],
+  }
+}
+
+type Few = Int where 2 <= it <= 4
+type Variant = Int where 0 <= it <= 2
+
+// The papers come from only a few sources, so that they often share.
+data Recipe { variant: Variant, ink_limit: InkLimit, tolerance: u8 }
+
+test "every plan keeps the rules" (
+  recipes: [Recipe; 3],
+  inner: [u8; 2],
+  lines: Few,
+  max_tables: Few,
+) {
+  papers = recipes.map(recipe => {
+    source = random_source(grid_with(inner[..recipe.variant]), u8(recipe.variant))
+    paper_of(source, recipe.ink_limit, recipe.tolerance)
+  })
+
+  chosen = make(papers, Printer { lines, max_tables }) catch e {
+    expect max_tables < e.groups.size <= papers.size
+    return
+  }
+
+  expect chosen.tables.size <= max_tables and chosen.grid.levels.size == lines
+  for at, paper in papers {
+    reduced = chosen.tables[chosen.table_of[at]]
+    expect reduced.grid.levels == chosen.grid.levels
+    expect_protected(paper, reduced)
+    if chosen.table_of.count(other => other == chosen.table_of[at]) > 1 {
+      expect paper.tolerates(reduced)
+    }
+  }
+}
