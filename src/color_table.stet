@@ -1,6 +1,6 @@
 // A table of inks at a grid's nodes. The dense sources and the printer's small tables are both
 // this.
-import ./grid { Color, Grid }
+import ./grid { Color, Grid, gray }
 import ./inks { Inks, is_black_only, no_ink }
 
 pub data ColorTable { grid: Grid, entries: List<Inks> } where entries.size == grid.node_count()
@@ -12,6 +12,17 @@ pub fn ColorTable.filled_by(take grid: Grid, inks_for: fn(Color) -> Inks) -> Col
 
 // Returns the inks that the printer uses for this color. Halves round up.
 pub fn ColorTable.lookup(self, color: Color) -> Inks {
+  claim never panics
+  claim terminates
+
+  // A gray has none of an ink that isn't in the gray entries around it.
+  claim if color == gray(color.red) {
+    (darker, lighter) = @grays_around(color.red)
+    every ink in 0..4 {
+      if darker[ink] == 0 and lighter[ink] == 0 { result[ink] == 0 }
+    }
+  }
+
   blend = @grid.blend(color)
   var mixed = no_ink
   for ink in 0..4 {
@@ -26,11 +37,18 @@ pub fn ColorTable.lookup(self, color: Color) -> Inks {
   mixed
 }
 
-// Returns true if every entry that's mixed into this color uses only black ink. That's stricter
-// than testing what `lookup` gives, in which a trace of color may have been rounded away.
-pub fn ColorTable.mixes_only_black(self, color: Color) -> Bool {
-  blend = @grid.blend(color)
-  [0, 1, 2, 3].all(
-    corner => blend.weights[corner] == 0 or is_black_only(@entries[blend.nodes[corner]])
-  )
+// Returns the gray entries on either side of this gray, or its own entry twice if it has one.
+pub fn ColorTable.grays_around(self, level: u8) -> (Inks, Inks) {
+  claim never panics
+
+  (low, high) = @grid.lines_around(level)
+  (@entries[@grid.gray_node(low)], @entries[@grid.gray_node(high)])
+}
+
+// This is stricter than testing what `lookup` gives, in which a trace of color may be rounded away.
+pub fn ColorTable.has_black_only_gray(self, level: u8) -> Bool {
+  claim never panics
+
+  (darker, lighter) = @grays_around(level)
+  is_black_only(darker) and is_black_only(lighter)
 }

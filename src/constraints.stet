@@ -1,6 +1,6 @@
 // What a reduced table's entries may be, whatever that does to its errors.
-import ./grid { Grid, gray, white }
-import ./inks { InkLimit, Inks, black, is_black_only, limited, no_ink }
+import ./grid { Grid }
+import ./inks { InkLimit, Inks, black, is_black_only, limited, total }
 import ./paper { Paper }
 
 pub type Hold = free | black_only | exactly(black: u8)
@@ -9,26 +9,56 @@ pub type Hold = free | black_only | exactly(black: u8)
 pub data Constraints { ink_limit: InkLimit, holds: List<Hold> }
 
 pub fn Constraints.new(grid: Grid, group: [Paper]) -> Constraints {
+  claim result.suit(grid, group)
+
   var ink_limit: InkLimit = 1020
   for paper in group { ink_limit = min(ink_limit, paper.ink_limit) }
 
-  // A gray between two lines is a mix of both their nodes, so it holds them both.
   var holds = List.filled(grid.node_count(), Hold.free)
   for level in 0..256 {
-    if not has_black_only_gray(group, u8(level)) { continue }
-    blend = grid.blend(gray(u8(level)))
-    for corner in 0..4 {
-      if blend.weights[corner] > 0 { holds[blend.nodes[corner]] = :black_only }
-    }
+    invariant holds.size == grid.node_count()
+    invariant every done in 0..level, paper in group { holds_gray(holds, grid, paper, u8(done)) }
+
+    if not group.any(paper => paper.source.has_black_only_gray(u8(level))) { continue }
+
+    // A gray between two lines is a mix of both their entries, so it holds them both.
+    (low, high) = grid.lines_around(u8(level))
+    holds[grid.gray_node(low)] = :black_only
+    holds[grid.gray_node(high)] = :black_only
   }
 
-  if pure_black(group) is some(amount) { holds[0] = :exactly(amount) }
-  holds[holds.size - 1] = :exactly(0)
+  if pure_black(group) is some(amount) { holds[grid.gray_node(0)] = :exactly(amount) }
+  holds[grid.gray_node(grid.levels.size - 1)] = :exactly(0)
   Constraints { ink_limit, holds }
 }
 
-fn has_black_only_gray(group: [Paper], level: u8) -> Bool {
-  group.any(paper => paper.source.mixes_only_black(gray(level)))
+// True if these constraints are strict enough for every paper in the group.
+pub spec fn Constraints.suit(self, grid: Grid, group: [Paper]) -> Bool {
+  @holds.size == grid.node_count()
+    and @holds[grid.gray_node(grid.levels.size - 1)] == :exactly(0)
+    and every paper in group {
+      @ink_limit <= paper.ink_limit and every level: u8 { holds_gray(@holds, grid, paper, level) }
+    }
+}
+
+spec fn holds_gray(holds: [Hold], grid: Grid, paper: Paper, level: u8) -> Bool {
+  (low, high) = grid.lines_around(level)
+  holds.size == grid.node_count()
+    and if paper.source.has_black_only_gray(level) {
+      holds[grid.gray_node(low)] is not :free and holds[grid.gray_node(high)] is not :free
+    }
+}
+
+pub spec fn Constraints.allow(self, node: Int, inks: Inks) -> Bool {
+  total(inks) <= @ink_limit and match @holds[node] {
+    :free => true
+    :black_only => is_black_only(inks)
+    :exactly(amount) => is_black_only(inks) and inks[black] == min(amount, @ink_limit)
+  }
+}
+
+pub spec fn Constraints.allow_all(self, entries: [Inks]) -> Bool {
+  entries.size == @holds.size and every node in 0..entries.size { @allow(node, entries[node]) }
 }
 
 // Returns the most ink that a paper uses for the color black, of those that use only black ink for
@@ -40,6 +70,8 @@ fn pure_black(group: [Paper]) -> u8? {
 
 // Returns these inks, changed as far as they have to be for this node to store them.
 pub fn Constraints.apply(self, node: Int, inks: Inks) -> Inks {
+  claim @allow(node, result)
+
   held: Inks = match @holds[node] {
     :free => inks
     :black_only => [0, 0, 0, inks[black]]

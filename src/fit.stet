@@ -2,15 +2,20 @@
 import arrays
 import ./color_table { ColorTable }
 import ./constraints { Constraints }
-import ./grid { Grid }
-import ./inks { difference }
-import ./inks { no_ink }
+import ./grid { Grid, gray, white }
+import ./inks { difference, is_black_only, no_ink }
 import ./least_squares { Equations }
 import ./paper { Paper, Sample }
 
 // Returns a quick table, which copies what the paper wants at each node.
 pub fn sampled(grid: Grid, paper: Paper) -> ColorTable {
-  constraints = Constraints.new(grid, [paper])
+  sampled_within(Constraints.new(grid, [paper]), grid, paper)
+}
+
+fn sampled_within(constraints: Constraints, grid: Grid, paper: Paper) -> ColorTable {
+  require constraints.holds.size == grid.node_count()
+  claim result.grid == grid and constraints.allow_all(result.entries)
+
   entries = List.filled_by(grid.node_count(), node => {
     constraints.apply(node, paper.wanted(grid.color(node)))
   })
@@ -27,11 +32,16 @@ const patience = 40
 // adds weight to the worst entries and fits again, which gives up some of the average for them.
 pub fn fitted(grid: Grid, group: [Paper]) -> ColorTable {
   require group.size > 0
+  claim result.grid == grid
+  claim every paper in group { paper.is_protected_by(result) }
 
   constraints = Constraints.new(grid, group)
-  var equations = equations_for(grid, group), reduced = sampled(grid, group[0])
+  var equations = equations_for(grid, group), reduced = sampled_within(constraints, grid, group[0])
   var best = reduced, best_excess = F64.infinity(), best_round = 0, round = 0
   while round - best_round <= patience {
+    invariant reduced.grid == grid and constraints.allow_all(reduced.entries)
+    invariant best.grid == grid and constraints.allow_all(best.entries)
+
     round += 1
     equations.relax(constraints, edit reduced.entries)
     excess = worst_excess(group, reduced)

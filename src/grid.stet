@@ -21,10 +21,23 @@ pub type Grid {
   pub readonly levels: Levels,
   cells: [u8; 256],  // For each input level, the line at which its cell starts.
 }
+  claim every level in 0..256 { is_in_cell(@levels, @cells[level], level) }
+
+// Each level is in just one cell. The last cell also has its upper line, 255.
+spec fn is_in_cell(levels: [u8], cell: Int, level: Int) -> Bool {
+  0 <= cell < levels.size - 1
+    and levels[cell] <= level
+    and (level < levels[cell + 1] or level == 255 and cell + 2 == levels.size)
+}
 
 pub fn Grid.new(take levels: Levels) -> Grid {
+  claim result.levels == old levels
+
   var cells = [u8(0); 256], cell = 0
   for level in 0..256 {
+    invariant is_in_cell(levels, cell, max(level - 1, 0))
+    invariant every done in 0..level { is_in_cell(levels, cells[done], done) }
+
     if cell + 2 < levels.size and levels[cell + 1] <= level { cell += 1 }
     cells[level] = u8(cell)
   }
@@ -37,6 +50,27 @@ pub fn Grid.node_count(self) -> Int { @levels.size * @levels.size * @levels.size
 // Returns the node where these three lines cross.
 pub fn Grid.node(self, red: Int, green: Int, blue: Int) -> Int {
   (red * @levels.size + green) * @levels.size + blue
+}
+
+pub fn Grid.gray_node(self, line: Int) -> Int {
+  require 0 <= line < @levels.size
+  claim 0 <= result < @node_count()
+
+  @node(line, line, line)
+}
+
+// Returns the lines just below and above this level, or the same line twice if the level is on it.
+pub fn Grid.lines_around(self, level: u8) -> (Int, Int) {
+  claim never panics
+  claim 0 <= result.0 <= result.1 < @levels.size
+  claim if result.0 == result.1 {
+    @levels[result.0] == level
+  } else {
+    result.1 == result.0 + 1 and @levels[result.0] < level < @levels[result.1]
+  }
+
+  at = @locate(level)
+  (at.cell + Int(at.offset == at.width), at.cell + Int(at.offset > 0))
 }
 
 pub fn Grid.color(self, node: Int) -> Color {
@@ -58,6 +92,24 @@ data Edge { share: Int, stride: Int }
 // Tetrahedral interpolation walks from the darkest corner of the color's cell to the lightest,
 // first crossing the edge that the color is furthest along.
 pub fn Grid.blend(self, color: Color) -> Blend {
+  claim never panics
+  claim 0 < result.whole <= 255 * 255 * 255
+  claim result.weights[0] + result.weights[1] + result.weights[2] + result.weights[3]
+    == result.whole
+  claim every corner in 0..4 {
+    result.weights[corner] >= 0 and 0 <= result.nodes[corner] < @node_count()
+  }
+
+  // A gray is a mix of just the gray nodes around it.
+  claim if color == gray(color.red) {
+    (low, high) = @lines_around(color.red)
+    every corner in 0..4 {
+      result.weights[corner] == 0
+        or result.nodes[corner] == @gray_node(low)
+        or result.nodes[corner] == @gray_node(high)
+    }
+  }
+
   (red, green, blue) = (@locate(color.red), @locate(color.green), @locate(color.blue))
   whole = red.width * green.width * blue.width
   var first = Edge { share: red.offset * green.width * blue.width, stride: @node(1, 0, 0) }
@@ -89,6 +141,9 @@ pub fn Grid.blend(self, color: Color) -> Blend {
 data Position { cell: Int, offset: Int, width: Int }
 
 fn Grid.locate(self, level: u8) -> Position {
+  claim 0 <= result.cell < @levels.size - 1
+  claim 0 <= result.offset <= result.width and 0 < result.width <= 255
+
   cell = Int(@cells[level])
   start = Int(@levels[cell])
   Position { cell, offset: level - start, width: @levels[cell + 1] - start }

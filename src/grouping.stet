@@ -65,11 +65,11 @@ fn Search.place_quickly(
 fn Search.place_any_way(
   edit self,
   waiting: [Int],
-  groups: List<Group>,
+  groups: [Group],
   max_groups: Int,
   is_tolerated: pure fn(Group) -> Bool,
 ) -> List<Group>? {
-  next = @most_constrained(waiting, groups, is_tolerated) else return groups
+  next = @most_constrained(waiting, groups, is_tolerated) else return copy groups
   others = waiting.filter(paper => paper != next)
   for at in @openings(groups, next) {
     var grown = copy groups

@@ -53,9 +53,16 @@ const max_sweeps = 100
 // Gives each node in turn its best allowed entry, with its neighbors fixed, until none changes.
 // Every node has to have a sample with some weight.
 pub fn Equations.relax(self, constraints: Constraints, edit entries: [Inks]) {
+  proved require constraints.allow_all(entries)
+  claim constraints.allow_all(entries)
+
   for _ in 0..max_sweeps {
+    invariant constraints.allow_all(entries)
+
     var has_changed = false
     for node in 0..entries.size {
+      invariant constraints.allow_all(entries)
+
       ideal = @ideal(node, entries)
       stiffness = @rows[node].links[0]
       best = match constraints.holds[node] {
@@ -100,6 +107,8 @@ fn rounded(ideal: PerInk) -> Inks {
 // Returns the inks within the limit that have the least sum of stiffness * (amount - ideal)^2.
 // That's convex in each ink, so it's enough to keep taking away the step that costs least.
 fn nearest_within(ideal: PerInk, stiffness: PerInk, limit: InkLimit) -> Inks {
+  claim total(result) <= limit
+
   var inks = rounded(ideal)
   while total(inks) > limit {
     var cheapest = 0, least_cost = F64.infinity()

@@ -1,7 +1,7 @@
 // A paper type, and how far a table strays from what that paper wants.
 import ./color_table { ColorTable }
-import ./grid { Color, white }
-import ./inks { InkLimit, Inks, difference, limited, no_ink }
+import ./grid { Color, gray, white }
+import ./inks { InkLimit, Inks, difference, is_black_only, limited, no_ink, total }
 
 pub data Paper {
   name: Text,
@@ -35,7 +35,19 @@ pub fn Sample.error_in(self, reduced: ColorTable) -> Int {
   difference(reduced.lookup(@color), @wanted)
 }
 
+// The rules for white, grays and the ink limit, as they apply to a table's entries.
+pub spec fn Paper.is_protected_by(self, reduced: ColorTable) -> Bool {
+  reduced.grays_around(255) == (no_ink, no_ink)
+    and every level: u8 {
+      if @source.has_black_only_gray(level) { reduced.has_black_only_gray(level) }
+    }
+    and every entry in reduced.entries { total(entry) <= @ink_limit }
+}
+
 pub fn Paper.tolerates(self, reduced: ColorTable) -> Bool {
+  claim result
+    == every node in 0..@source.entries.size { @sample(node).error_in(reduced) <= @tolerance }
+
   for node in 0..@sample_count() {
     if @sample(node).error_in(reduced) > @tolerance { return false }
   }

@@ -12,6 +12,8 @@ pub type LineCount = Int where 2 <= it <= 256
 // wherever it removes the most error, until no such move helps. So lines drift from the levels that
 // interpolate well to those where the errors are worst.
 pub fn choose_grid(papers: [Paper], count: LineCount) -> Grid {
+  claim result.levels.size == count
+
   candidates = candidate_levels(papers, count)
   probes = papers.map(paper => probes_of(paper))
   var levels = spread(candidates, count)
@@ -32,6 +34,8 @@ pub fn choose_grid(papers: [Paper], count: LineCount) -> Grid {
 }
 
 fn moved(levels: [u8], line: Int, level: u8) -> List<u8> {
+  claim result.size == levels.size
+
   var others = copy levels
   others[line] = level
   others.sorted()

@@ -2,8 +2,9 @@
 import parallel
 import ./color_table { ColorTable }
 import ./fit
-import ./grid { Grid }
+import ./grid { Grid, gray, white }
 import ./grouping { Group }
+import ./inks { is_black_only, no_ink, total }
 import ./paper { Paper }
 import ./placement { LineCount }
 
@@ -21,17 +22,99 @@ pub data Plan {
 pub data TooFewTables { groups: List<Group> }
 
 pub fn make(papers: [Paper], printer: Printer) -> Plan {
+  // The plan fits the printer, and every paper has a table.
+  claim if succeeds {
+    result.grid.levels.size == printer.lines
+      and result.tables.size <= printer.max_tables
+      and every reduced in result.tables { reduced.grid == result.grid }
+      and result.table_of.size == papers.size
+      and every position in result.table_of { 0 <= position < result.tables.size }
+  }
+
+  // White uses no ink. Here and below, `lookup` always returns, as its own claims say.
+  claim if succeeds {
+    every at in 0..papers.size {
+      if result.tables[result.table_of[at]].lookup(white) returns printed { printed == no_ink }
+    }
+  }
+
+  // A gray that used only black ink still does.
+  claim if succeeds {
+    every at, paper in papers, level: u8 {
+      if result.tables[result.table_of[at]].lookup(gray(level)) returns printed {
+        if paper.source.has_black_only_gray(level) { is_black_only(printed) }
+      }
+    }
+  }
+
+  // Every entry is within the ink limit of each paper that uses it.
+  claim if succeeds {
+    every at, paper in papers {
+      every entry in result.tables[result.table_of[at]].entries { total(entry) <= paper.ink_limit }
+    }
+  }
+
+  // A paper that shares a table is within its tolerance.
+  claim if succeeds {
+    every at in 0..papers.size, other in 0..papers.size {
+      if at != other and result.table_of[at] == result.table_of[other] {
+        papers[at].tolerates(result.tables[result.table_of[at]])
+      }
+    }
+  }
+
   grid = placement.choose_grid(papers, printer.lines)
   groups = choose_groups(grid, papers, printer.max_tables)
-  tables = parallel.map(groups, group => fit.fitted(grid, members(papers, group)))
-  table_of = List.filled_by(papers.size, paper => {
-    groups.find_where(group => group.has(paper)) else panic("every paper is in a group")
-  })
-
+  tables = tables_for(grid, papers, groups)
+  table_of = positions(groups, papers.size)
+  prove every at in 0..papers.size { suits(tables[table_of[at]], papers, groups[table_of[at]]) }
+  prove every at in 0..papers.size { papers[at].is_protected_by(tables[table_of[at]]) }
   Plan { grid, tables, table_of }
 }
 
+// Returns the position of each paper's group.
+fn positions(groups: [Group], paper_count: Size) -> List<Int> {
+  claim result.size == paper_count
+  claim every at, position in result { 0 <= position < groups.size and groups[position].has(at) }
+
+  List.filled_by(paper_count, paper => {
+    groups.find_where(group => group.has(paper)) else panic("every paper is in a group")
+  })
+}
+
+fn tables_for(grid: Grid, papers: [Paper], groups: [Group]) -> List<ColorTable> {
+  claim result.size == groups.size
+  claim every position, reduced in result {
+    reduced.grid == grid and suits(reduced, papers, groups[position])
+  }
+
+  parallel.map(groups, group => table_for(grid, papers, group))
+}
+
+spec fn suits(reduced: ColorTable, papers: [Paper], group: Group) -> Bool {
+  every at in group {
+    0 <= at < papers.size
+      and papers[at].is_protected_by(reduced)
+      and if group.size > 1 { papers[at].tolerates(reduced) }
+  }
+}
+
+// The search has already fitted each shared table once. This checks the one that will be written,
+// so that no mistake in the search can make papers share a table that's wrong for them.
+fn table_for(grid: Grid, papers: [Paper], group: Group) -> ColorTable {
+  claim result.grid == grid and suits(result, papers, group)
+
+  reduced = fit.fitted(grid, members(papers, group))
+  if group.size > 1 and not group.all(at => papers[at].tolerates(reduced)) {
+    panic("the search only returns groups that can share")
+  }
+
+  reduced
+}
+
 fn choose_groups(grid: Grid, papers: [Paper], max_tables: TableCount) -> List<Group> {
+  claim if succeeds { result.size <= max_tables }
+
   // Most pairs are plainly too different, which is much quicker to see than that a fit fails.
   clashes = parallel.map(papers, paper => papers.map(other => paper.clashes_with(other)))
   var search = grouping.Search.new(papers.size)
