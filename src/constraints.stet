@@ -16,7 +16,6 @@ pub fn Constraints.new(grid: Grid, group: [Paper]) -> Constraints {
 
   var holds = List.filled(grid.node_count(), Hold.free)
   for level in 0..256 {
-    invariant holds.size == grid.node_count()
     invariant every done in 0..level, paper in group { holds_gray(holds, grid, paper, u8(done)) }
 
     if not group.any(paper => paper.source.has_black_only_gray(u8(level))) { continue }

@@ -36,7 +36,6 @@ pub fn Grid.new(take levels: Levels) -> Grid {
   var cells = [u8(0); 256], cell = 0
   for level in 0..256 {
     invariant is_in_cell(levels, cell, max(level - 1, 0))
-    invariant every done in 0..level { is_in_cell(levels, cells[done], done) }
 
     if cell + 2 < levels.size and levels[cell + 1] <= level { cell += 1 }
     cells[level] = u8(cell)

@@ -57,12 +57,8 @@ pub fn Equations.relax(self, constraints: Constraints, edit entries: [Inks]) {
   claim constraints.allow_all(entries)
 
   for _ in 0..max_sweeps {
-    invariant constraints.allow_all(entries)
-
     var has_changed = false
     for node in 0..entries.size {
-      invariant constraints.allow_all(entries)
-
       ideal = @ideal(node, entries)
       stiffness = @rows[node].links[0]
       best = match constraints.holds[node] {

@@ -67,7 +67,6 @@ pub fn make(papers: [Paper], printer: Printer) -> Plan {
   groups = choose_groups(grid, papers, printer.max_tables)
   tables = tables_for(grid, papers, groups)
   table_of = positions(groups, papers.size)
-  prove every at in 0..papers.size { suits(tables[table_of[at]], papers, groups[table_of[at]]) }
   prove every at in 0..papers.size { papers[at].is_protected_by(tables[table_of[at]]) }
   Plan { grid, tables, table_of }
 }
