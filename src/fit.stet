@@ -2,8 +2,7 @@
 import arrays
 import ./color_table { ColorTable }
 import ./constraints { Constraints }
-import ./grid { Grid, gray, white }
-import ./inks { difference, is_black_only, no_ink }
+import ./grid { Grid }
 import ./least_squares { Equations }
 import ./paper { Paper, Sample }
 
@@ -44,23 +43,23 @@ pub fn fitted(grid: Grid, group: [Paper]) -> ColorTable {
 
     round += 1
     equations.relax(constraints, edit reduced.entries)
-    excess = worst_excess(group, reduced)
+    errors = group.map(paper => paper.errors_in(reduced))
+    excess = worst_excess(group, errors)
     if excess < best_excess { (best, best_excess, best_round) = (reduced, excess, round) }
     if excess < 1.0 { break }
-    for paper in group {
-      add_misses(edit equations, paper, reduced, max(1.0, 0.8 * excess))
+    for at, paper in group {
+      add_misses(edit equations, paper, reduced, errors[at], max(1.0, 0.8 * excess))
     }
   }
 
   best
 }
 
-// Returns the largest error, as a multiple of its paper's allowance.
-fn worst_excess(group: [Paper], reduced: ColorTable) -> F64 {
+// Returns the largest excess, which is an error as a multiple of its paper's allowance.
+fn worst_excess(group: [Paper], errors: [List<u8>]) -> F64 {
   var worst = 0.0
-  for paper in group {
-    var error = 0
-    for node in 0..paper.sample_count() { error = max(error, paper.sample(node).error_in(reduced)) }
+  for at, paper in group {
+    error = errors[at].max() else panic("every source has entries")
     worst = max(worst, F64(error) / paper.allowance())
   }
 
@@ -69,15 +68,21 @@ fn worst_excess(group: [Paper], reduced: ColorTable) -> F64 {
 
 // Adds weight to each ink of each entry whose excess is above `bar`. The steps are small and equal,
 // since growing ones make the fit swing from one side of a narrow tolerance to the other.
-fn add_misses(edit equations: Equations, paper: Paper, reduced: ColorTable, bar: F64) {
+fn add_misses(
+  edit equations: Equations,
+  paper: Paper,
+  reduced: ColorTable,
+  errors: [u8],
+  bar: F64,
+) {
   // In a denser source, an entry has more neighbors to outweigh. These numbers came from trials.
   density = F64(paper.sample_count()) / F64(reduced.entries.size)
   extra = max(2.0, density / 25.0) * weight_of(paper)
   allowed = bar * paper.allowance()
-  for node in 0..paper.sample_count() {
+  for node, error in errors {
+    if F64(error) <= allowed { continue }
     sample = paper.sample(node)
     printed = reduced.lookup(sample.color)
-    if F64(difference(printed, sample.wanted)) <= allowed { continue }
     weight = arrays.map([0, 1, 2, 3], ink => {
       if (F64(printed[ink]) - F64(sample.wanted[ink])).abs() > allowed { extra } else { 0.0 }
     })

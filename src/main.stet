@@ -62,10 +62,9 @@ fn main() -> u8 {
   printer = Printer { lines: options.lines, max_tables: options.tables }
   chosen = plan.make(papers, printer) catch e {
     groups = report.describe_groups(papers, e.groups)
-    return io.report(
-      1,
-      "refit: found no way to fit the papers in --tables {options.tables} within their tolerances. They fit in {e.groups.size}: {system.unquoted_line(groups)}",
-    )
+    problem = "found no way to fit the papers in --tables {options.tables} within their tolerances"
+    remedy = "They fit in {e.groups.size}: {groups}"
+    return io.report(1, "refit: {system.unquoted_line(problem)}. {system.unquoted_line(remedy)}")
   }
 
   io.save(out, output.encode(papers, chosen)) catch e { return io.report(3, "refit: {e}") }

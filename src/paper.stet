@@ -1,4 +1,5 @@
 // A paper type, and how far a table strays from what that paper wants.
+import parallel
 import ./color_table { ColorTable }
 import ./grid { Color, gray, white }
 import ./inks { InkLimit, Inks, difference, is_black_only, limited, no_ink, total }
@@ -33,6 +34,11 @@ pub fn Paper.sample(self, node: Int) -> Sample {
 
 pub fn Sample.error_in(self, reduced: ColorTable) -> Int {
   difference(reduced.lookup(@color), @wanted)
+}
+
+// Returns the error at each source entry.
+pub fn Paper.errors_in(self, reduced: ColorTable) -> List<u8> {
+  parallel.filled_by(@sample_count(), node => u8(@sample(node).error_in(reduced)))
 }
 
 // The rules for white, grays and the ink limit, as they apply to a table's entries.

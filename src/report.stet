@@ -15,7 +15,7 @@ pub fn describe(papers: [Paper], plan: Plan, top: Size) -> Text {
   var shifts: List<List<Text>> = [["paper", "shift", "rgb", "wanted cmyk", "printed cmyk"]]
   for at, paper in papers {
     reduced = plan.tables[plan.table_of[at]]
-    errors = List.filled_by(paper.sample_count(), node => u8(paper.sample(node).error_in(reduced)))
+    errors = paper.errors_in(reduced)
     summary.push(summary_row(paper, plan.table_of[at], errors))
     for node in largest(errors, top) { shifts.push(shift_row(paper, node, reduced)) }
   }
