@@ -22,3 +22,24 @@
 5. What's written fits the printer: every paper has a table, there are no more tables than it holds,
    and they all have the same grid, of the size that it takes.
 6. A run that fails leaves the last output as it was, and no run overwrites its own input.
+
+## Other rules
+- A gray counts as black-only if its source entry has no cyan, magenta or yellow, even if it has no
+  black either, or if it lies between two such entries. The grid's gray entries on both sides of it
+  lose their colored inks, even if one of them was a rich black.
+- If a source uses ink for white, that's cleared, and the report says "white cleared".
+- If a source uses only black ink for the color black, that amount is kept exactly. A shared table
+  has the largest such amount among its papers. Only the table's ink limit can lower it.
+- An ink limit shrinks cyan, magenta and yellow in proportion, and cuts black only after they're gone.
+- A shared table has the lowest ink limit of its papers.
+- The limit applies to stored entries. Between them, the printer's rounding can add up to 2 in all.
+- Papers share where they can, even if the printer has tables to spare. The search for fewer groups
+  stops once they fit the printer.
+- The grid is chosen before the groups, from each paper's errors relative to its tolerance. Its lines
+  are at levels that some source has, unless the printer takes more lines than that.
+- A table is fitted for the least squared error. Some of that is given up for the worst entries only
+  while a paper is over its tolerance.
+- The same input always gives the same output. In the report, tables are numbered from 1 in the order
+  of the output file, equal shifts are in order of red, green and blue, and a shift of 0 isn't listed.
+- A paper's file has to be inside the folder. Two papers may name the same file, but not have the
+  same name.

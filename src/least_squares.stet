@@ -2,7 +2,7 @@
 import arrays
 import ./constraints { Constraints }
 import ./grid { Grid }
-import ./inks { InkLimit, Inks, black, no_ink, total }
+import ./inks { InkLimit, Inks, total }
 import ./paper { Sample }
 
 // One number for each ink.

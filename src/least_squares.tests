@@ -1,5 +1,6 @@
 import arrays
 import ./constraints { Hold }
+import ./inks { no_ink }
 import ./helpers { grid_with, paper_of, random_table }
 
 type Small = Int where 0 <= it <= 6
