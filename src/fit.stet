@@ -1,8 +1,8 @@
 // Chooses a reduced table's entries.
-import arrays
 import ./color_table { ColorTable }
 import ./constraints { Constraints }
 import ./grid { Grid }
+import ./inks { per_ink }
 import ./least_squares { Equations }
 import ./paper { Paper, Sample }
 
@@ -83,7 +83,7 @@ fn add_misses(
     if F64(error) <= allowed { continue }
     sample = paper.sample(node)
     printed = reduced.lookup(sample.color)
-    weight = arrays.map([0, 1, 2, 3], ink => {
+    weight = per_ink(ink => {
       if (F64(printed[ink]) - F64(sample.wanted[ink])).abs() > allowed { extra } else { 0.0 }
     })
 

@@ -78,7 +78,9 @@ test "the average gives way to bring one entry within the tolerance" {
 // so a fit that follows the average misses the rest.
 fn noisy_paper(hidden: ColorTable, noise: u8, edit rng: random.Rng) -> Paper {
   source = ColorTable.filled_by(grid_with([32, 64, 96, 128, 160, 192, 224]), at => {
-    arrays.map(hidden.lookup(at), amount => {
+    exact = hidden.lookup(at)
+    per_ink(ink => {
+      amount = exact[ink]
       if rng.below(30) == 0 { amount - min(amount, noise) } else { amount + noise }
     })
   })
@@ -88,9 +90,8 @@ fn noisy_paper(hidden: ColorTable, noise: u8, edit rng: random.Rng) -> Paper {
 
 test "two papers share when a table exists that has one step to spare" {
   var rng = random.new(each(0..10))
-  var hidden = ColorTable.filled_by(grid_with([128]), _ => {
-    arrays.map([0; 4], _ => u8(30 + rng.below(190)))
-  })
+  var hidden =
+    ColorTable.filled_by(grid_with([128]), _ => { per_ink(_ => u8(30 + rng.below(190))) })
 
   hidden.entries[26] = [0, 0, 0, 0]
   group = [noisy_paper(hidden, 3, edit rng), noisy_paper(hidden, 8, edit rng)]

@@ -1,7 +1,5 @@
 // Ink amounts, and how an ink limit cuts them.
 
-import arrays
-
 // Cyan, magenta, yellow and black, each from 0 for none to 255 for solid.
 pub type Inks = [u8; 4]
 
@@ -10,6 +8,9 @@ pub type InkLimit = Int where 0 <= it <= 1020
 
 pub const black = 3  // Black's position in an Inks.
 pub const no_ink: Inks = [0, 0, 0, 0]
+
+// Returns a value for each of the four inks, given its position.
+pub fn per_ink<T>(value: fn(Int) -> T) -> [T; 4] { [value(0), value(1), value(2), value(3)] }
 
 pub fn total(inks: Inks) -> Int { Int(inks[0]) + inks[1] + inks[2] + inks[3] }
 
@@ -21,7 +22,7 @@ pub fn difference(a: Inks, b: Inks) -> Int {
   claim every ink in 0..4 { -result <= a[ink] - b[ink] <= result }
   claim any ink in 0..4 { result == a[ink] - b[ink] or result == b[ink] - a[ink] }
 
-  gaps = arrays.map([0, 1, 2, 3], ink => (Int(a[ink]) - b[ink]).abs())
+  gaps = per_ink(ink => (Int(a[ink]) - b[ink]).abs())
   max(max(gaps[0], gaps[1]), max(gaps[2], gaps[3]))
 }
 

@@ -1,8 +1,7 @@
 // Finds whole-number entries whose interpolated inks are close to a set of weighted samples.
-import arrays
 import ./constraints { Constraints }
 import ./grid { Grid }
-import ./inks { InkLimit, Inks, total }
+import ./inks { InkLimit, Inks, per_ink, total }
 import ./paper { Sample }
 
 // One number for each ink.
@@ -33,7 +32,11 @@ pub fn Equations.new(grid: Grid) -> Equations {
 // Adding a sample again adds to its weight.
 pub fn Equations.add(edit self, grid: Grid, sample: Sample, weight: PerInk) {
   blend = grid.blend(sample.color)
-  shares = arrays.map(blend.weights, part => F64(part) / F64(blend.whole))
+  var shares = [0.0; 4]
+  for corner in 0..4 {
+    shares[corner] = F64(blend.weights[corner]) / F64(blend.whole)
+  }
+
   for from in 0..4 {
     edit row = @rows[blend.nodes[from]]
     for ink in 0..4 {
@@ -97,7 +100,7 @@ fn Equations.ideal(self, node: Int, entries: [Inks]) -> PerInk {
 
 // An ideal amount can overshoot what the printer can store, so it's clamped.
 fn rounded(ideal: PerInk) -> Inks {
-  arrays.map(ideal, amount => u8(amount.round().to_int_clamped(0, 255)))
+  per_ink(ink => u8(ideal[ink].round().to_int_clamped(0, 255)))
 }
 
 // Returns the inks within the limit that have the least sum of stiffness * (amount - ideal)^2.

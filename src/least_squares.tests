@@ -1,4 +1,3 @@
-import arrays
 import ./constraints { Hold }
 import ./inks { no_ink }
 import ./helpers { grid_with, paper_of, random_table }
@@ -10,8 +9,8 @@ test "the nearest inks within a limit are as near as any" (
   weights: [Small; 4],
   limit: Small,
 ) {
-  ideal = arrays.map(thirds, n => F64(n * 2 - 2) / 3.0)
-  stiffness = arrays.map(weights, n => F64(n + 1))
+  ideal = per_ink(ink => F64(thirds[ink] * 2 - 2) / 3.0)
+  stiffness = per_ink(ink => F64(weights[ink] + 1))
   found = nearest_within(ideal, stiffness, limit)
   expect total(found) <= limit
   for code in 0..625 {
