@@ -10,6 +10,14 @@ pub fn ColorTable.filled_by(take grid: Grid, inks_for: fn(Color) -> Inks) -> Col
   ColorTable { grid, entries }
 }
 
+// The entry where these three lines cross, at the position that README.md gives.
+pub spec fn ColorTable.entry(self, red: Int, green: Int, blue: Int) -> Inks {
+  require @grid.has_lines(red, green, blue)
+
+  size = @grid.levels.size
+  @entries[(red * size + green) * size + blue]
+}
+
 // Returns the inks that the printer uses for this color. Halves round up.
 pub fn ColorTable.lookup(self, color: Color) -> Inks {
   claim never panics
@@ -45,9 +53,21 @@ pub fn ColorTable.grays_around(self, level: u8) -> (Inks, Inks) {
   (@entries[@grid.gray_node(low)], @entries[@grid.gray_node(high)])
 }
 
+// True if this gray has an entry that uses only black ink, or lies between two such neighbors.
+pub spec fn ColorTable.stores_black_only_gray(self, level: u8) -> Bool {
+  levels = @grid.levels
+  any low in 0..levels.size, high in 0..levels.size {
+    low <= high <= low + 1
+      and levels[low] <= level <= levels[high]
+      and is_black_only(@entry(low, low, low))
+      and is_black_only(@entry(high, high, high))
+  }
+}
+
 // This is stricter than testing what `lookup` gives, in which a trace of color may be rounded away.
 pub fn ColorTable.has_black_only_gray(self, level: u8) -> Bool {
   claim never panics
+  claim result == @stores_black_only_gray(level)
 
   (darker, lighter) = @grays_around(level)
   is_black_only(darker) and is_black_only(lighter)

@@ -33,3 +33,12 @@ test "halves round up" {
   steps = ColorTable.filled_by(grid_with([2]), at => [0, 0, 0, u8(Int(at.red > 0))])
   expect steps.lookup(gray(1)) == [0, 0, 0, 1]
 }
+
+test "a gray is black-only at such an entry, or between two of them" {
+  var source = ColorTable.filled_by(grid_with([50, 100, 150, 200]), _ => [0, 0, 0, 9])
+  tint = each(0..3)
+  for line in [0, 3, 5] { source.entries[source.grid.node(line, line, line)][tint] = 1 }
+  for level in 0..256 {
+    expect source.has_black_only_gray(u8(level)) == (50 <= level <= 100 or level == 200)
+  }
+}

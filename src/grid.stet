@@ -30,6 +30,13 @@ spec fn is_in_cell(levels: [u8], cell: Int, level: Int) -> Bool {
     and (level < levels[cell + 1] or level == 255 and cell + 2 == levels.size)
 }
 
+pub proof fn lines_rise(grid: Grid, first: Int, second: Int) {
+  require 0 <= first < second < grid.levels.size
+  claim grid.levels[first] < grid.levels[second]
+
+  if first + 1 < second { lines_rise(grid, first, second - 1) }
+}
+
 pub fn Grid.new(take levels: Levels) -> Grid {
   claim result.levels == old levels
 
@@ -45,6 +52,10 @@ pub fn Grid.new(take levels: Levels) -> Grid {
 }
 
 pub fn Grid.node_count(self) -> Int { @levels.size * @levels.size * @levels.size }
+
+pub spec fn Grid.has_lines(self, red: Int, green: Int, blue: Int) -> Bool {
+  0 <= red < @levels.size and 0 <= green < @levels.size and 0 <= blue < @levels.size
+}
 
 // Returns the node where these three lines cross.
 pub fn Grid.node(self, red: Int, green: Int, blue: Int) -> Int {
@@ -66,6 +77,18 @@ pub fn Grid.lines_around(self, level: u8) -> (Int, Int) {
     @levels[result.0] == level
   } else {
     result.1 == result.0 + 1 and @levels[result.0] < level < @levels[result.1]
+  }
+
+  // No other line is as near, on either side.
+  claim every line in 0..@levels.size {
+    (@levels[line] <= level) == (line <= result.0)
+      and (@levels[line] >= level) == (line >= result.1)
+  }
+
+  prove every first in 0..@levels.size, second in first + 1..@levels.size {
+    @levels[first] < @levels[second]
+  } by {
+    lines_rise(self, first, second)
   }
 
   at = @locate(level)

@@ -15,7 +15,11 @@ pub fn per_ink<T>(value: fn(Int) -> T) -> [T; 4] { [value(0), value(1), value(2)
 pub fn total(inks: Inks) -> Int { Int(inks[0]) + inks[1] + inks[2] + inks[3] }
 
 // This is also true of no ink at all.
-pub fn is_black_only(inks: Inks) -> Bool { inks[0] == 0 and inks[1] == 0 and inks[2] == 0 }
+pub fn is_black_only(inks: Inks) -> Bool {
+  claim result == every ink in 0..4 { ink == black or inks[ink] == 0 }
+
+  inks[0] == 0 and inks[1] == 0 and inks[2] == 0
+}
 
 // Returns the largest difference in any one ink. Errors and tolerances are measured this way.
 pub fn difference(a: Inks, b: Inks) -> Int {

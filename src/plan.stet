@@ -42,7 +42,7 @@ pub fn make(papers: [Paper], printer: Printer) -> Plan {
   claim if succeeds {
     every at, paper in papers, level: u8 {
       if result.tables[result.table_of[at]].lookup(gray(level)) returns printed {
-        if paper.source.has_black_only_gray(level) { is_black_only(printed) }
+        if paper.source.stores_black_only_gray(level) { is_black_only(printed) }
       }
     }
   }
