@@ -1,7 +1,10 @@
 // A table of inks at a grid's nodes. The dense sources and the printer's small tables are both
 // this.
-import ./grid { Color, Grid, gray }
+part proofs/color_table
+
+import ./grid { Blend, Color, Grid, gray }
 import ./inks { Inks, is_black_only, no_ink }
+import ./interpolation
 
 pub data ColorTable { grid: Grid, entries: List<Inks> } where entries.size == grid.node_count()
 
@@ -22,6 +25,7 @@ pub spec fn ColorTable.entry(self, red: Int, green: Int, blue: Int) -> Inks {
 pub fn ColorTable.lookup(self, color: Color) -> Inks {
   claim never panics
   claim terminates
+  claim every ink in 0..4 { result[ink] == interpolation.printed(self, color, ink) }
 
   // A gray has none of an ink that isn't in the gray entries around it.
   claim if color == gray(color.red) {
@@ -34,11 +38,16 @@ pub fn ColorTable.lookup(self, color: Color) -> Inks {
   blend = @grid.blend(color)
   var mixed = no_ink
   for ink in 0..4 {
+    invariant every done in 0..ink { mixed[done] == interpolation.printed(self, color, done) }
+
     var sum = blend.whole / 2
     for corner in 0..4 {
       sum += blend.weights[corner] * @entries[blend.nodes[corner]][ink]
     }
 
+    prove sum == blend.whole / 2 + @weighted_sum(blend, ink)
+    proof blend_is_tetrahedral(self, color, ink)
+    proof rounding_agrees(@weighted_sum(blend, ink), blend.whole)
     mixed[ink] = u8(sum / blend.whole)
   }
 

@@ -30,6 +30,13 @@ spec fn is_in_cell(levels: [u8], cell: Int, level: Int) -> Bool {
     and (level < levels[cell + 1] or level == 255 and cell + 2 == levels.size)
 }
 
+// The line at which this level's cell starts.
+pub spec fn Grid.cell_of(self, level: u8) -> Int {
+  claim 0 <= result < @levels.size - 1 and @levels[result] <= level <= @levels[result + 1]
+
+  @cells[level]
+}
+
 pub proof fn lines_rise(grid: Grid, first: Int, second: Int) {
   require 0 <= first < second < grid.levels.size
   claim grid.levels[first] < grid.levels[second]

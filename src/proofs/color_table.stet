@@ -1,0 +1,57 @@
+// Why `lookup` gives the amounts that interpolation.stet defines.
+part of color_table
+
+spec fn ColorTable.weighted_sum(self, blend: Blend, ink: Int) -> Int {
+  require 0 <= ink < 4, every node in blend.nodes { 0 <= node < @entries.size }
+
+  blend.weights[0] * @entries[blend.nodes[0]][ink]
+    + blend.weights[1] * @entries[blend.nodes[1]][ink]
+    + blend.weights[2] * @entries[blend.nodes[2]][ink]
+    + blend.weights[3] * @entries[blend.nodes[3]][ink]
+}
+
+// The order that `blend` sorts its edges into is the case that the textbook picks, even in a tie.
+proof fn blend_is_tetrahedral(stored: ColorTable, color: Color, ink: Int) {
+  require 0 <= ink < 4
+  claim stored.grid.blend(color).whole == interpolation.volume(stored, color)
+  claim stored.weighted_sum(stored.grid.blend(color), ink)
+    == interpolation.unrounded(stored, color, ink)
+
+  grid = stored.grid
+  blend = grid.blend(color)
+  (x, y, z) = (grid.cell_of(color.red), grid.cell_of(color.green), grid.cell_of(color.blue))
+  (r, g, b) = interpolation.shares(stored, color)
+  whole = blend.whole
+  prove stored.entries[blend.nodes[0]] == stored.entry(x, y, z)
+  prove stored.entries[blend.nodes[3]] == stored.entry(x + 1, y + 1, z + 1)
+  if r >= g >= b {
+    prove blend.weights == [whole - r, r - g, g - b, b]
+    prove stored.entries[blend.nodes[1]] == stored.entry(x + 1, y, z)
+    prove stored.entries[blend.nodes[2]] == stored.entry(x + 1, y + 1, z)
+  } else if r >= b >= g {
+    prove blend.weights == [whole - r, r - b, b - g, g]
+    prove stored.entries[blend.nodes[1]] == stored.entry(x + 1, y, z)
+    prove stored.entries[blend.nodes[2]] == stored.entry(x + 1, y, z + 1)
+  } else if g >= r >= b {
+    prove blend.weights == [whole - g, g - r, r - b, b]
+    prove stored.entries[blend.nodes[1]] == stored.entry(x, y + 1, z)
+    prove stored.entries[blend.nodes[2]] == stored.entry(x + 1, y + 1, z)
+  } else if g >= b >= r {
+    prove blend.weights == [whole - g, g - b, b - r, r]
+    prove stored.entries[blend.nodes[1]] == stored.entry(x, y + 1, z)
+    prove stored.entries[blend.nodes[2]] == stored.entry(x, y + 1, z + 1)
+  } else if b >= r >= g {
+    prove blend.weights == [whole - b, b - r, r - g, g]
+    prove stored.entries[blend.nodes[1]] == stored.entry(x, y, z + 1)
+    prove stored.entries[blend.nodes[2]] == stored.entry(x + 1, y, z + 1)
+  } else {
+    prove blend.weights == [whole - b, b - g, g - r, r]
+    prove stored.entries[blend.nodes[1]] == stored.entry(x, y, z + 1)
+    prove stored.entries[blend.nodes[2]] == stored.entry(x, y + 1, z + 1)
+  }
+}
+
+proof fn rounding_agrees(sum: Int, whole: Int) {
+  require sum >= 0, whole > 0
+  claim (whole / 2 + sum) / whole == (2 * sum + whole) / (2 * whole)
+}
