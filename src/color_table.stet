@@ -3,7 +3,7 @@
 part proofs/color_table
 
 import ./grid { Blend, Color, Grid, gray }
-import ./inks { Inks, is_black_only, no_ink }
+import ./inks { InkLimit, Inks, is_black_only, no_ink, total }
 import ./interpolation
 
 pub data ColorTable { grid: Grid, entries: List<Inks> } where entries.size == grid.node_count()

@@ -42,3 +42,14 @@ test "a gray is black-only at such an entry, or between two of them" {
     expect source.has_black_only_gray(u8(level)) == (50 <= level <= 100 or level == 200)
   }
 }
+
+test "rounding can add 2 to the entries' total" {
+  ends = ColorTable.filled_by(grid_with([2]), at => if at.red == 0 {
+    [9, 9, 0, 0]
+  } else {
+    [0, 0, 9, 9]
+  })
+
+  expect ends.entries.all(entry => total(entry) == 18)
+  expect ends.lookup(gray(1)) == [5, 5, 5, 5]
+}

@@ -12,7 +12,11 @@ pub const no_ink: Inks = [0, 0, 0, 0]
 // Returns a value for each of the four inks, given its position.
 pub fn per_ink<T>(value: fn(Int) -> T) -> [T; 4] { [value(0), value(1), value(2), value(3)] }
 
-pub fn total(inks: Inks) -> Int { Int(inks[0]) + inks[1] + inks[2] + inks[3] }
+pub fn total(inks: Inks) -> Int {
+  claim result == inks.sum()
+
+  Int(inks[0]) + inks[1] + inks[2] + inks[3]
+}
 
 // This is also true of no ink at all.
 pub fn is_black_only(inks: Inks) -> Bool {

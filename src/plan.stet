@@ -1,8 +1,8 @@
 // Puts the steps together: one grid, a few tables, and a table for each paper.
 import parallel
-import ./color_table { ColorTable }
+import ./color_table { ColorTable, rounding_adds_two_at_most }
 import ./fit
-import ./grid { Grid, gray, white }
+import ./grid { Color, Grid, gray, white }
 import ./grouping { Group }
 import ./inks { is_black_only, no_ink, total }
 import ./paper { Paper }
@@ -54,6 +54,15 @@ pub fn make(papers: [Paper], printer: Printer) -> Plan {
     }
   }
 
+  // No color gets more than 2 over the limit, wherever it falls between the entries.
+  claim if succeeds {
+    every at, paper in papers, color: Color {
+      if result.tables[result.table_of[at]].lookup(color) returns printed {
+        total(printed) <= paper.ink_limit + 2
+      }
+    }
+  }
+
   // A paper that shares a table is within its tolerance.
   claim if succeeds {
     every at in 0..papers.size, other in 0..papers.size {
@@ -68,6 +77,12 @@ pub fn make(papers: [Paper], printer: Printer) -> Plan {
   tables = tables_for(grid, papers, groups)
   table_of = positions(groups, papers.size)
   prove every at in 0..papers.size { papers[at].is_protected_by(tables[table_of[at]]) }
+  prove every at, paper in papers, color: Color {
+    if tables[table_of[at]].lookup(color) returns printed { total(printed) <= paper.ink_limit + 2 }
+  } by {
+    rounding_adds_two_at_most(tables[table_of[at]], color, paper.ink_limit)
+  }
+
   Plan { grid, tables, table_of }
 }
 

@@ -1,4 +1,4 @@
-// Why `lookup` gives the amounts that interpolation.stet defines.
+// Lemmas about the amounts that `lookup` gives.
 part of color_table
 
 spec fn ColorTable.weighted_sum(self, blend: Blend, ink: Int) -> Int {
@@ -54,4 +54,33 @@ proof fn blend_is_tetrahedral(stored: ColorTable, color: Color, ink: Int) {
 proof fn rounding_agrees(sum: Int, whole: Int) {
   require sum >= 0, whole > 0
   claim (whole / 2 + sum) / whole == (2 * sum + whole) / (2 * whole)
+}
+
+// Interpolation can't put much more ink on the paper than the entries have. Each of the four inks
+// is rounded up by a half at most.
+pub proof fn rounding_adds_two_at_most(stored: ColorTable, color: Color, limit: InkLimit) {
+  require every entry in stored.entries { total(entry) <= limit }
+  claim total(stored.lookup(color)) <= limit + 2
+
+  blend = stored.grid.blend(color)
+  mixed = stored.lookup(color)
+  prove every ink in 0..4 {
+    2 * mixed[ink] * blend.whole <= 2 * stored.weighted_sum(blend, ink) + blend.whole
+  } by {
+    blend_is_tetrahedral(stored, color, ink)
+  }
+
+  prove every corner in 0..4 {
+    blend.weights[corner] * total(stored.entries[blend.nodes[corner]])
+      <= blend.weights[corner] * limit
+  } by {
+    mul_monotonic(total(stored.entries[blend.nodes[corner]]), limit, blend.weights[corner])
+  }
+
+  prove stored.weighted_sum(blend, 0)
+      + stored.weighted_sum(blend, 1)
+      + stored.weighted_sum(blend, 2)
+      + stored.weighted_sum(blend, 3)
+    <= limit * blend.whole
+  prove total(mixed) * blend.whole <= (limit + 2) * blend.whole
 }
