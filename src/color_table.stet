@@ -2,7 +2,7 @@
 // this.
 part proofs/color_table
 
-import ./grid { Blend, Color, Grid, gray }
+import ./grid { Blend, Color, Grid, cell_of_line, gray }
 import ./inks { InkLimit, Inks, is_black_only, no_ink, total }
 import ./interpolation
 

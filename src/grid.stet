@@ -37,6 +37,16 @@ pub spec fn Grid.cell_of(self, level: u8) -> Int {
   @cells[level]
 }
 
+// A line starts a cell, apart from the last, which ends one.
+pub proof fn cell_of_line(grid: Grid, line: Int) {
+  require 0 <= line < grid.levels.size
+  claim grid.cell_of(grid.levels[line]) == min(line, grid.levels.size - 2)
+
+  cell = grid.cell_of(grid.levels[line])
+  if line < cell { lines_rise(grid, line, cell) }
+  if cell + 1 < line { lines_rise(grid, cell + 1, line) }
+}
+
 pub proof fn lines_rise(grid: Grid, first: Int, second: Int) {
   require 0 <= first < second < grid.levels.size
   claim grid.levels[first] < grid.levels[second]
@@ -62,6 +72,13 @@ pub fn Grid.node_count(self) -> Int { @levels.size * @levels.size * @levels.size
 
 pub spec fn Grid.has_lines(self, red: Int, green: Int, blue: Int) -> Bool {
   0 <= red < @levels.size and 0 <= green < @levels.size and 0 <= blue < @levels.size
+}
+
+// The color where these three lines cross.
+pub spec fn Grid.crossing(self, red: Int, green: Int, blue: Int) -> Color {
+  require @has_lines(red, green, blue)
+
+  Color { red: @levels[red], green: @levels[green], blue: @levels[blue] }
 }
 
 // Returns the node where these three lines cross.

@@ -84,3 +84,27 @@ pub proof fn rounding_adds_two_at_most(stored: ColorTable, color: Color, limit: 
     <= limit * blend.whole
   prove total(mixed) * blend.whole <= (limit + 2) * blend.whole
 }
+
+// A color that has an entry is printed with just that entry.
+pub proof fn entries_print_exactly(stored: ColorTable, red: Int, green: Int, blue: Int) {
+  require stored.grid.has_lines(red, green, blue)
+  claim stored.lookup(stored.grid.crossing(red, green, blue)) == stored.entry(red, green, blue)
+
+  color = stored.grid.crossing(red, green, blue)
+  cell_of_line(stored.grid, red)
+  cell_of_line(stored.grid, green)
+  cell_of_line(stored.grid, blue)
+  whole = interpolation.volume(stored, color)
+  last = stored.grid.levels.size - 1
+  (r, g, b) = interpolation.shares(stored, color)
+  prove r == if red == last { whole } else { 0 }
+  prove g == if green == last { whole } else { 0 }
+  prove b == if blue == last { whole } else { 0 }
+  prove every ink in 0..4 {
+    interpolation.unrounded(stored, color, ink) == whole * stored.entry(red, green, blue)[ink]
+  }
+
+  prove every ink in 0..4 {
+    interpolation.printed(stored, color, ink) == stored.entry(red, green, blue)[ink]
+  }
+}
