@@ -119,7 +119,33 @@ pub fn Grid.lines_around(self, level: u8) -> (Int, Int) {
   (at.cell + Int(at.offset == at.width), at.cell + Int(at.offset > 0))
 }
 
+// The three lines that cross at this node.
+pub spec fn Grid.lines_of(self, node: Int) -> (Int, Int, Int) {
+  opaque
+
+  require 0 <= node < @node_count()
+  claim @has_lines(result.0, result.1, result.2)
+  claim node == (result.0 * @levels.size + result.1) * @levels.size + result.2
+
+  size = @levels.size
+  (node / size / size, node / size % size, node % size)
+}
+
+// Any three lines cross at a node of their own.
+pub proof fn node_has_lines(grid: Grid, red: Int, green: Int, blue: Int) {
+  require grid.has_lines(red, green, blue)
+  claim 0 <= grid.node(red, green, blue) < grid.node_count()
+  claim grid.lines_of(grid.node(red, green, blue)) == (red, green, blue)
+}
+
 pub fn Grid.color(self, node: Int) -> Color {
+  require 0 <= node < @node_count()
+  claim never panics
+  claim {
+    (red, green, blue) = @lines_of(node)
+    result == @crossing(red, green, blue)
+  }
+
   size = @levels.size
   Color {
     red: @levels[node / size / size],

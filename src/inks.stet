@@ -37,9 +37,17 @@ pub fn difference(a: Inks, b: Inks) -> Int {
 // Cuts the inks down to the limit. Black darkens the most for its amount, so it's the last to go.
 // The other three shrink in proportion, which keeps the hue.
 pub fn limited(inks: Inks, limit: InkLimit) -> Inks {
+  claim never panics
+  claim if total(inks) <= limit { result == inks }
   claim total(result) == min(total(inks), limit)
   claim every ink in 0..4 { result[ink] <= inks[ink] }
   claim result[black] == min(inks[black], limit)
+
+  // Each colored ink is less than one step from its exact share of what's left for the three.
+  claim every ink in 0..3 {
+    (before, after) = (total(inks) - inks[black], total(result) - result[black])
+    before == 0 or -before < result[ink] * before - inks[ink] * after < before
+  }
 
   if total(inks) <= limit { return inks }
   if inks[black] >= limit { return [0, 0, 0, u8(limit)] }

@@ -19,3 +19,8 @@ test "each colored ink keeps its share, to within one step" (inks: Inks, limit: 
     expect (Int(cut[ink]) * before - Int(inks[ink]) * after).abs() <= before
   }
 }
+
+test "a share that isn't whole goes to the nearest step" {
+  expect limited([100, 100, 100, 0], 200) == [67, 66, 67, 0]
+  expect limited([10, 0, 90, 5], 22) == [2, 0, 15, 5]
+}

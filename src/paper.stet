@@ -1,8 +1,9 @@
 // A paper type, and how far a table strays from what that paper wants.
 import parallel
 import ./color_table { ColorTable }
-import ./grid { Color, gray, white }
+import ./grid { Color, gray, node_has_lines, white }
 import ./inks { InkLimit, Inks, difference, is_black_only, limited, no_ink, total }
+import ./interpolation
 
 pub data Paper {
   name: Text,
@@ -26,18 +27,50 @@ pub data Sample { color: Color, wanted: Inks }
 
 pub fn Paper.sample_count(self) -> Int { @source.entries.size }
 
+// What the paper wants where these three lines of its source cross.
+pub spec fn Paper.wanted_at(self, red: Int, green: Int, blue: Int) -> Inks {
+  require @source.grid.has_lines(red, green, blue)
+
+  last = @source.grid.levels.size - 1
+  if red == last and green == last and blue == last { return [0, 0, 0, 0] }
+  limited(@source.entry(red, green, blue), @ink_limit)
+}
+
 pub fn Paper.sample(self, node: Int) -> Sample {
+  require 0 <= node < @sample_count()
+  claim never panics
+  claim {
+    (red, green, blue) = @source.grid.lines_of(node)
+    result.color == @source.grid.crossing(red, green, blue)
+      and result.wanted == @wanted_at(red, green, blue)
+  }
+
   color = @source.grid.color(node)
   wanted = if color == white { no_ink } else { limited(@source.entries[node], @ink_limit) }
   Sample { color, wanted }
 }
 
+// The largest difference in any one ink between what's printed for a color and what's wanted.
+pub spec fn shift(reduced: ColorTable, color: Color, wanted: Inks) -> Int {
+  opaque
+
+  gaps = [0, 1, 2, 3].map(ink => (interpolation.printed(reduced, color, ink) - wanted[ink]).abs())
+  max(max(gaps[0], gaps[1]), max(gaps[2], gaps[3]))
+}
+
 pub fn Sample.error_in(self, reduced: ColorTable) -> Int {
+  claim never panics
+  claim terminates
+  claim result == shift(reduced, @color, @wanted)
+
   difference(reduced.lookup(@color), @wanted)
 }
 
 // Returns the error at each source entry.
 pub fn Paper.errors_in(self, reduced: ColorTable) -> List<u8> {
+  claim result.size == @sample_count()
+  claim every node, error in result { error == @sample(node).error_in(reduced) }
+
   parallel.filled_by(@sample_count(), node => u8(@sample(node).error_in(reduced)))
 }
 
@@ -50,12 +83,33 @@ pub spec fn Paper.is_protected_by(self, reduced: ColorTable) -> Bool {
     and every entry in reduced.entries { total(entry) <= @ink_limit }
 }
 
+// The rule for tolerances, which covers every source entry.
+pub spec fn Paper.is_within_tolerance(self, reduced: ColorTable) -> Bool {
+  size = @source.grid.levels.size
+  every red in 0..size, green in 0..size, blue in 0..size {
+    shift(reduced, @source.grid.crossing(red, green, blue), @wanted_at(red, green, blue))
+      <= @tolerance
+  }
+}
+
 pub fn Paper.tolerates(self, reduced: ColorTable) -> Bool {
+  claim never panics
+  claim result == @is_within_tolerance(reduced)
   claim result
     == every node in 0..@source.entries.size { @sample(node).error_in(reduced) <= @tolerance }
 
   for node in 0..@sample_count() {
     if @sample(node).error_in(reduced) > @tolerance { return false }
+  }
+
+  // The loop has been to every crossing of the source's lines.
+  spec size = @source.grid.levels.size
+  prove every red in 0..size, green in 0..size, blue in 0..size {
+    shift(reduced, @source.grid.crossing(red, green, blue), @wanted_at(red, green, blue))
+      <= @tolerance
+  } by {
+    node_has_lines(@source.grid, red, green, blue)
+    prove @sample(@source.grid.node(red, green, blue)).error_in(reduced) <= @tolerance
   }
 
   true

@@ -67,7 +67,7 @@ pub fn make(papers: [Paper], printer: Printer) -> Plan {
   claim if succeeds {
     every at in 0..papers.size, other in 0..papers.size {
       if at != other and result.table_of[at] == result.table_of[other] {
-        papers[at].tolerates(result.tables[result.table_of[at]])
+        papers[at].is_within_tolerance(result.tables[result.table_of[at]])
       }
     }
   }
@@ -109,7 +109,7 @@ spec fn suits(reduced: ColorTable, papers: [Paper], group: Group) -> Bool {
   every at in group {
     0 <= at < papers.size
       and papers[at].is_protected_by(reduced)
-      and if group.size > 1 { papers[at].tolerates(reduced) }
+      and if group.size > 1 { papers[at].is_within_tolerance(reduced) }
   }
 }
 
