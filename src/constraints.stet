@@ -11,8 +11,20 @@ pub data Constraints { ink_limit: InkLimit, holds: List<Hold> }
 pub fn Constraints.new(grid: Grid, group: [Paper]) -> Constraints {
   claim result.suit(grid, group)
 
-  var ink_limit: InkLimit = 1020
-  for paper in group { ink_limit = min(ink_limit, paper.ink_limit) }
+  // Nothing but the papers' own limits and amounts decides the entry for pure black.
+  claim if group.size > 0 {
+    any paper in group { result.ink_limit == paper.ink_limit }
+  }
+
+  claim every paper in group {
+    if paper.pure_black() is some(amount) { result.holds[0] is :exactly(held) and held >= amount }
+  }
+
+  claim if result.holds[0] is :exactly(held) {
+    any paper in group { paper.pure_black() == held }
+  }
+
+  ink_limit = group.map(paper => paper.ink_limit).min() else 1020
 
   var holds = List.filled(grid.node_count(), Hold.free)
   for level in 0..256 {
@@ -63,6 +75,12 @@ pub spec fn Constraints.allow_all(self, entries: [Inks]) -> Bool {
 // Returns the most ink that a paper uses for the color black, of those that use only black ink for
 // it. A fit would otherwise lighten text to help the colors around it.
 fn pure_black(group: [Paper]) -> u8? {
+  claim every paper in group {
+    if paper.pure_black() is some(amount) { result is some(most) and most >= amount }
+  }
+
+  claim result is none or any paper in group { paper.pure_black() == result }
+
   blacks = group.map(paper => paper.source.entries[0])
   blacks.filter(inks => is_black_only(inks)).map(inks => inks[black]).max()
 }

@@ -33,6 +33,7 @@ pub fn fitted(grid: Grid, group: [Paper]) -> ColorTable {
   require group.size > 0
   claim result.grid == grid
   claim every paper in group { paper.is_protected_by(result) }
+  claim every paper in group { paper.keeps_pure_black(result.entry(0, 0, 0), group) }
 
   constraints = Constraints.new(grid, group)
   var equations = equations_for(grid, group), reduced = sampled_within(constraints, grid, group[0])

@@ -51,16 +51,34 @@ test "a gray made of colored inks keeps them, though they round to nothing near 
 }
 
 // Its black ink falls away fast, so a straight line through it would start well below `solid`.
-fn steep_paper(solid: u8) -> Paper {
-  paper_of(ColorTable.filled_by(grid_with([64, 128, 192]), at => {
-    [0, 0, 0, if at == gray(0) { solid } else { 0 }]
-  }))
+fn steep_paper(solid: u8, ink_limit: InkLimit = 1020, cyan: u8 = 0) -> Paper {
+  source = ColorTable.filled_by(grid_with([64, 128, 192]), at => {
+    if at == gray(0) { [cyan, 0, 0, solid] } else { [0, 0, 0, 0] }
+  })
+
+  paper_of(source, ink_limit)
 }
 
 test "pure black isn't lightened, alone or in a shared table" {
   coarse = grid_with([])
   expect fitted(coarse, [steep_paper(240)]).lookup(gray(0)) == [0, 0, 0, 240]
   expect fitted(coarse, [steep_paper(240), steep_paper(250)]).lookup(gray(0)) == [0, 0, 0, 250]
+}
+
+test "pure black is cut to the table's limit, whichever paper that comes from" {
+  coarse = grid_with([])
+  (solid, thin) = (steep_paper(240), steep_paper(100, ink_limit: 200))
+  expect fitted(coarse, [steep_paper(240, ink_limit: 239)]).lookup(gray(0)) == [0, 0, 0, 239]
+  expect fitted(coarse, [steep_paper(240, ink_limit: 240)]).lookup(gray(0)) == [0, 0, 0, 240]
+  expect fitted(coarse, [solid, thin]).lookup(gray(0)) == [0, 0, 0, 200]
+  expect fitted(coarse, [thin, solid]).lookup(gray(0)) == [0, 0, 0, 200]
+}
+
+test "a rich black in a shared table doesn't change the pure one" {
+  coarse = grid_with(each([], [64]))
+  (pure, rich) = (steep_paper(200), steep_paper(each(100, 255), cyan: 60))
+  expect fitted(coarse, [pure, rich]).lookup(gray(0)) == [0, 0, 0, 200]
+  expect fitted(coarse, [rich, pure]).lookup(gray(0)) == [0, 0, 0, 200]
 }
 
 test "the average gives way to bring one entry within the tolerance" {

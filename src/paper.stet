@@ -2,7 +2,7 @@
 import parallel
 import ./color_table { ColorTable }
 import ./grid { Color, gray, node_has_lines, white }
-import ./inks { InkLimit, Inks, difference, is_black_only, limited, no_ink, total }
+import ./inks { InkLimit, Inks, black, difference, is_black_only, limited, no_ink, total }
 import ./interpolation
 
 pub data Paper {
@@ -81,6 +81,20 @@ pub spec fn Paper.is_protected_by(self, reduced: ColorTable) -> Bool {
       if @source.has_black_only_gray(level) { reduced.has_black_only_gray(level) }
     }
     and every entry in reduced.entries { total(entry) <= @ink_limit }
+}
+
+// The amount that the source gives the color black, if it uses only black ink for that.
+pub spec fn Paper.pure_black(self) -> u8? {
+  inks = @source.entry(0, 0, 0)
+  if is_black_only(inks) { inks[black] } else { none }
+}
+
+// The rule for pure black, where `inks` is the entry for it in a table that `group` uses.
+pub spec fn Paper.keeps_pure_black(self, inks: Inks, group: [Paper]) -> Bool {
+  amount = @pure_black() else return true
+  is_black_only(inks)
+    and (inks[black] >= amount or any other in group { inks[black] == other.ink_limit })
+    and any other in group { other.pure_black() is some(most) and inks[black] <= most }
 }
 
 // The rule for tolerances, which covers every source entry.

@@ -1,10 +1,10 @@
 // Puts the steps together: one grid, a few tables, and a table for each paper.
 import parallel
-import ./color_table { ColorTable, rounding_adds_two_at_most }
+import ./color_table { ColorTable, entries_print_exactly, rounding_adds_two_at_most }
 import ./fit
 import ./grid { Color, Grid, gray, white }
 import ./grouping { Group }
-import ./inks { is_black_only, no_ink, total }
+import ./inks { black, is_black_only, no_ink, total }
 import ./paper { Paper }
 import ./placement { LineCount }
 
@@ -47,6 +47,27 @@ pub fn make(papers: [Paper], printer: Printer) -> Plan {
     }
   }
 
+  // Pure black keeps its amount. It's only lighter if it's at the ink limit of a paper that uses
+  // the table, and it's no darker than the pure black of one that does.
+  claim if succeeds {
+    every at, paper in papers {
+      position = result.table_of[at]
+      if result.tables[position].lookup(gray(0)) returns printed {
+        if paper.pure_black() is some(amount) {
+          is_black_only(printed)
+            and (printed[black] >= amount or any other, sharer in papers {
+              result.table_of[other] == position and printed[black] == sharer.ink_limit
+            })
+            and any other, sharer in papers {
+              result.table_of[other] == position
+                and sharer.pure_black() is some(most)
+                and printed[black] <= most
+            }
+        }
+      }
+    }
+  }
+
   // Every entry is within the ink limit of each paper that uses it.
   claim if succeeds {
     every at, paper in papers {
@@ -83,6 +104,23 @@ pub fn make(papers: [Paper], printer: Printer) -> Plan {
     rounding_adds_two_at_most(tables[table_of[at]], color, paper.ink_limit)
   }
 
+  prove every reduced in tables {
+    if reduced.lookup(gray(0)) returns printed { printed == reduced.entry(0, 0, 0) }
+  } by {
+    entries_print_exactly(reduced, 0, 0, 0)
+  }
+
+  prove every position, group in groups, at in group {
+    0 <= at < papers.size and table_of[at] == position
+  }
+
+  prove every at, paper in papers {
+    paper.keeps_pure_black(
+      tables[table_of[at]].entry(0, 0, 0),
+      groups[table_of[at]].map(other => papers[other]),
+    )
+  }
+
   Plan { grid, tables, table_of }
 }
 
@@ -90,9 +128,17 @@ pub fn make(papers: [Paper], printer: Printer) -> Plan {
 fn positions(groups: [Group], paper_count: Size) -> List<Int> {
   claim result.size == paper_count
   claim every at, position in result { 0 <= position < groups.size and groups[position].has(at) }
+  claim every at in 0..paper_count, position, group in groups {
+    if group.has(at) { result[at] == position }
+  }
 
   List.filled_by(paper_count, paper => {
-    groups.find_where(group => group.has(paper)) else panic("every paper is in a group")
+    first = groups.find_where(group => group.has(paper)) else panic("every paper is in a group")
+    if groups.find_last_where(group => group.has(paper)) != first {
+      panic("no paper is in two groups")
+    }
+
+    first
   })
 }
 
@@ -106,9 +152,9 @@ fn tables_for(grid: Grid, papers: [Paper], groups: [Group]) -> List<ColorTable> 
 }
 
 spec fn suits(reduced: ColorTable, papers: [Paper], group: Group) -> Bool {
-  every at in group {
-    0 <= at < papers.size
-      and papers[at].is_protected_by(reduced)
+  (every at in group { 0 <= at < papers.size }) and every at in group {
+    papers[at].is_protected_by(reduced)
+      and papers[at].keeps_pure_black(reduced.entry(0, 0, 0), group.map(other => papers[other]))
       and if group.size > 1 { papers[at].is_within_tolerance(reduced) }
   }
 }
