@@ -35,8 +35,9 @@ largest difference in any one ink between what's printed and what's wanted, whic
 after the paper's own limit.
 
 It exits with 0 if the tables were written, 1 if it found no way to fit the papers in that many
-tables, 2 for bad input, and 3 if the tables or the report couldn't be written. A paper that's over
-its tolerance even with a table of its own gets a warning, and is still written.
+tables, 2 for bad input, and 3 if the tables or the report couldn't be written. The report is
+printed before the new tables replace the old, so a run that can't print it changes nothing. A paper
+that's over its tolerance even with a table of its own gets a warning, and is still written.
 
 ## Files
 

@@ -55,6 +55,21 @@ fn read_papers(folder: Path, out: Path) -> List<Paper> {
   })
 }
 
+// Prints the report before the new tables replace the last output, so that a run which fails to
+// print it has changed nothing.
+fn deliver(out: Path, tables: Str, description: Str) {
+  io.save_with(out, add => {
+    add(tables)
+    io.write_stdout(description) catch e {
+      fail error.other("the report couldn't be printed, so the tables weren't written: {e}")
+    }
+  }) catch io.Error { reason: :invalid, .. } {
+    // A device such as /dev/stdout can only be written directly, and holds no last output.
+    io.save(out, tables)
+    io.write_stdout(description)
+  }
+}
+
 fn main() -> u8 {
   options = cli.read<Options>("refit") catch e { return cli.report(e) }
   out = options.out.path()
@@ -67,9 +82,12 @@ fn main() -> u8 {
     return io.report(1, "refit: {system.unquoted_line(problem)}. {system.unquoted_line(remedy)}")
   }
 
-  io.save(out, output.encode(papers, chosen)) catch e { return io.report(3, "refit: {e}") }
-  io.write_stdout(report.describe(papers, chosen, options.top)) catch e {
-    return io.report(3, "refit: the tables were written, but the report was lost: {e}")
+  deliver(
+    out,
+    output.encode(papers, chosen),
+    report.describe(papers, chosen, options.top),
+  ) catch e {
+    return io.report(3, "refit: {e}")
   }
 
   for at, paper in papers {

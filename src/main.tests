@@ -1,5 +1,7 @@
 // These tests run the real main on a simulated machine.
-import server/scenarios { CommandResult, check_all_or_nothing, read_file, run_command, write_file }
+import server/scenarios {
+  CommandResult, check_all_or_nothing, read_file, run_command, start_command, write_file,
+}
 import ./color_table { ColorTable }
 import ./helpers { csv_of, grid_with }
 
@@ -120,6 +122,18 @@ test "an output that can't be written is an error" with scenarios {
       3,
       `"gone/out.json": no such file or folder`,
     )
+  })
+}
+
+test "a run that can't print its report keeps the last output" with scenarios {
+  with_papers("plain,plain.csv,400,0", () => {
+    process = start_command(command)
+    process.close_output()
+    expect process.wait_for_exit(10s) == 3
+    expect read_file("out.json") == "earlier"
+    expect process.stderr()
+      == "refit: the report couldn't be printed, so the tables weren't written: "
+        + "\"standard output\": it's closed\n"
   })
 }
 

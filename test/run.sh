@@ -12,3 +12,15 @@ code=0
 "$PROGRAM" papers --lines 9 --tables 3 -o link 2> err || code=$?
 test "$code" = 2
 grep -q 'the output would replace it' err
+
+# A run that can't print its report fails, and so it has to keep the last output.
+echo earlier > kept.json
+code=0
+"$PROGRAM" papers --lines 5 --tables 5 -o kept.json > /dev/full 2> err || code=$?
+test "$code" = 3
+test "$(cat kept.json)" = earlier
+
+# The tables can go to a pipe.
+"$PROGRAM" papers --lines 9 --tables 3 -o /dev/stdout | cat > piped
+head -n 1 piped | cmp - tables.json
+grep -q '^Grid lines' piped
