@@ -29,12 +29,36 @@ Options is cli.Cli {
 
 const list_name = "papers.csv"
 
+// Files are only read by `read_input`, and only written by `deliver`.
+claim never uses files except [read_input, deliver]
+
+// The plan is for the printer that the command line describes.
+claim before plan.make(_, printer) {
+  any cli.read<Options>(_, _, _, _, _) returned options {
+    printer.lines == options.lines and printer.max_tables == options.tables
+  }
+}
+
+// What's written is the plan that was made, for the papers that were read.
+claim before deliver(out, tables, _) {
+  any read_papers(_, kept_apart) returned papers {
+    kept_apart == out and any plan.make(planned, _) returned chosen {
+      identical(planned, papers) and any output.encode(named, encoded) returned text {
+        identical(named, papers) and identical(encoded, chosen) and text == tables
+      }
+    }
+  }
+}
+
 fn invalid(file: Str, reason: Str) -> error.Error {
   error.other("{file}: {system.unquoted_line(reason)}")
 }
 
 // Reads a file in the folder of papers, unless the output would replace it.
 fn read_input(folder: Path, name: Str, out: Path) -> Text {
+  claim never uses files except [io.is_same_file, io.read_text]
+  claim before io.read_text(path, _) { last io.is_same_file(path, out) returned false }
+
   path = folder.inside(name) else fail invalid(name, "isn't a path inside the papers' folder")
   if io.is_same_file(path, out) { fail invalid(name, "the output would replace it") }
   io.read_text(path)
@@ -58,6 +82,8 @@ fn read_papers(folder: Path, out: Path) -> List<Paper> {
 // Prints the report before the new tables replace the last output, so that a run which fails to
 // print it has changed nothing.
 fn deliver(out: Path, tables: Str, description: Str) {
+  claim never uses files except [io.save_with, io.save]
+
   io.save_with(out, add => {
     add(tables)
     io.write_stdout(description) catch e {
@@ -71,6 +97,9 @@ fn deliver(out: Path, tables: Str, description: Str) {
 }
 
 fn main() -> u8 {
+  // It succeeds just when the tables were delivered, so nothing may fail after that.
+  claim if result == 0 { deliver returned _ } else { deliver never called or deliver failed _ }
+
   options = cli.read<Options>("refit") catch e { return cli.report(e) }
   out = options.out.path()
   papers = read_papers(options.folder.path(), out) catch e { return io.report(2, "refit: {e}") }

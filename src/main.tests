@@ -103,8 +103,9 @@ test "bad input is named, and the last output is kept" with scenarios {
 }
 
 test "the output can't replace an input" with scenarios {
-  name = each("papers.csv", "plain.csv")
-  with_papers("plain,plain.csv,400,0", () => {
+  name = each("papers.csv", "plain.csv", "second.csv")
+  with_papers("plain,plain.csv,400,0\nsecond,second.csv,400,0", () => {
+    write_file("in/second.csv", plain)
     before = read_file("in/{name}")
     expect_refusal(
       "in --lines 2 --tables 2 -o in/{name}",
