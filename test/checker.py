@@ -1,0 +1,164 @@
+"""Checks what the built program writes against the rules, with an interpolator of its own."""
+import bisect
+import csv
+import itertools
+import json
+import os
+import subprocess
+from collections import namedtuple
+from fractions import Fraction
+
+BLACK, WHITE, NO_INK = (0, 0, 0), (255, 255, 255), [0, 0, 0, 0]
+
+# `source` maps each color that has an entry to its four inks.
+Paper = namedtuple("Paper", "name limit tolerance source")
+
+
+def printed(grid, entries, color):
+    """Walks across the color's cell, as README.md says that the printer does."""
+    size = len(grid)
+    corner = [min(bisect.bisect_right(grid, level), size - 1) - 1 for level in color]
+    along = [Fraction(v - grid[i], grid[i + 1] - grid[i]) for v, i in zip(color, corner)]
+
+    def entry():
+        return entries[(corner[0] * size + corner[1]) * size + corner[2]]
+
+    inks = entry()
+    for axis in sorted(range(3), key=lambda axis: -along[axis]):
+        before = entry()
+        corner[axis] += 1
+        inks = [ink + along[axis] * (b - a) for ink, a, b in zip(inks, before, entry())]
+    return [int(ink + Fraction(1, 2)) for ink in inks]
+
+
+def wanted(color, inks, limit):
+    if color == WHITE:
+        return NO_INK
+    if sum(inks) <= limit:
+        return inks
+    black = min(inks[3], limit)
+    scale = Fraction(limit - black, max(sum(inks[:3]), 1))
+    totals = [int(sum(inks[:n]) * scale + Fraction(1, 2)) for n in range(4)]
+    return [totals[n + 1] - totals[n] for n in range(3)] + [black]
+
+
+def is_black_only(inks):
+    return inks[:3] == [0, 0, 0]
+
+
+def levels_of(paper):
+    return sorted({red for red, _, _ in paper.source})
+
+
+def black_only_grays(paper):
+    """Returns the gray levels that have a black-only entry, or lie between two."""
+    levels = levels_of(paper)
+    stored = {level for level in levels if is_black_only(paper.source[level, level, level])}
+    spans = [range(a, b) for a, b in zip(levels, levels[1:]) if a in stored and b in stored]
+    return stored.union(*spans)
+
+
+def pure_blacks(group):
+    return [paper.source[BLACK][3] for paper in group if is_black_only(paper.source[BLACK])]
+
+
+def read_papers(folder):
+    def rows(name):
+        with open(f"{folder}/{name}") as file:
+            return list(csv.DictReader(file))
+
+    def source(name):
+        return {tuple(int(r[c]) for c in "rgb"): [int(r[c]) for c in "cmyk"] for r in rows(name)}
+
+    return [
+        Paper(row["paper"], int(row["ink_limit"]), int(row["tolerance"]), source(row["file"]))
+        for row in rows("papers.csv")
+    ]
+
+
+def run(folder, lines, tables, top):
+    """Returns the finished process, and what's then in the output file, which had "earlier"."""
+    with open("out.json", "w") as file:
+        file.write("earlier")
+    options = ["--lines", lines, "--tables", tables, "--top", top, "-o", "out.json"]
+    command = [os.environ["PROGRAM"], folder, *map(str, options)]
+    process = subprocess.run(command, capture_output=True, text=True, timeout=120)
+    with open("out.json") as file:
+        return process, file.read()
+
+
+def check_table(grid, entries, group):
+    """Checks the rules for white, black, grays and the ink limit."""
+    limit = min(paper.limit for paper in group)
+    assert len(entries) == len(grid) ** 3
+    for entry in entries:
+        assert len(entry) == 4 and all(type(ink) is int and 0 <= ink <= 255 for ink in entry)
+        assert sum(entry) <= limit, (entry, limit)
+
+    assert printed(grid, entries, WHITE) == NO_INK
+    if pure_blacks(group):
+        assert printed(grid, entries, BLACK) == [0, 0, 0, min(max(pure_blacks(group)), limit)]
+    for level in set().union(*map(black_only_grays, group)):
+        assert is_black_only(printed(grid, entries, [level] * 3)), level
+
+    # Rounding adds the most halfway between lines.
+    halfway = [(a + b) // 2 for a, b in zip(grid, grid[1:])]
+    for color in itertools.product(halfway, repeat=3):
+        assert sum(printed(grid, entries, color)) <= limit + 2, color
+
+
+def shifts_of(paper, grid, entries):
+    """Returns (shift, color, wanted, printed) for each source entry, in the report's order."""
+    shifts = []
+    for color, inks in paper.source.items():
+        ideal, actual = wanted(color, inks, paper.limit), printed(grid, entries, color)
+        shifts.append((max(abs(a - b) for a, b in zip(ideal, actual)), color, ideal, actual))
+    return sorted(shifts, key=lambda shift: (-shift[0], shift[1]))
+
+
+def check_summary(row, paper, number, shifts):
+    worst = shifts[0][0]
+    cut = sum(sum(inks) > paper.limit for inks in paper.source.values())
+    assert row[:6] == list(map(str, [paper.name, number, paper.limit, cut, paper.tolerance, worst]))
+    mean = Fraction(sum(shift[0] for shift in shifts), len(shifts))
+    assert abs(Fraction(row[6]) - mean) <= Fraction(1, 200), (row, float(mean))
+    notes = ["over", "tolerance"] * (worst > paper.tolerance)
+    assert row[7:] == notes + ["white", "cleared"] * (paper.source[WHITE] != NO_INK), row
+
+
+def check(papers, lines, max_tables, top, process, written):
+    """Checks the file, the report and the warnings of a run. Returns the groups of papers."""
+    assert process.returncode == 0, process.stderr
+    output = json.loads(written)
+    grid, tables = output["grid"], output["tables"]
+    assert len(grid) == lines and grid == sorted(set(grid)) and (grid[0], grid[-1]) == (0, 255)
+    known = set().union(*map(levels_of, papers))
+    assert known >= set(grid) if len(known) >= lines else known <= set(grid)
+
+    assert len(tables) <= max_tables
+    names = [name for table in tables for name in table["papers"]]
+    assert sorted(names) == sorted(paper.name for paper in papers)
+    groups = [[paper for paper in papers if paper.name in table["papers"]] for table in tables]
+    for table, group in zip(tables, groups):
+        check_table(grid, table["entries"], group)
+
+    heading, summary, *rest = process.stdout.split("\n\n")
+    assert heading == "Grid lines: " + " ".join(map(str, grid))
+    rows = [line.split() for line in summary.splitlines()[1:]]
+    assert len(rows) == len(papers)
+    listed, warnings = [], []
+    for paper, row in zip(papers, rows):
+        [at] = [at for at, table in enumerate(tables) if paper.name in table["papers"]]
+        shifts = shifts_of(paper, grid, tables[at]["entries"])
+        check_summary(row, paper, at + 1, shifts)
+        if shifts[0][0] > paper.tolerance:
+            assert groups[at] == [paper], f"{paper.name} shares a table, and is over its tolerance"
+            problem = "is over its tolerance, even with a table of its own"
+            warnings.append(f"refit: warning: {paper.name} {problem}")
+        for shift, *columns in shifts[:top]:
+            if shift > 0:
+                listed.append([paper.name, str(shift), *(",".join(map(str, c)) for c in columns)])
+
+    assert [line.split() for line in "".join(rest).splitlines()[2:]] == listed
+    assert process.stderr.splitlines() == warnings
+    return groups
