@@ -8,7 +8,7 @@ data Output is Json { grid: List<Int>, tables: List<StoredTable> }
 // The amounts aren't u8s, since JSON would write those as base64.
 data StoredTable is Json { papers: List<Text>, entries: List<(Int, Int, Int, Int)> }
 
-pub fn encode(papers: [Paper], plan: Plan) -> Text {
+pub fn encode(papers: [Paper], plan: Plan) -> Text uses nothing {
   claim json.try_decode<Output>(result) is some(file) and file.describes(papers, plan)
 
   json.encode(Output.new(papers, plan)) + "\n"

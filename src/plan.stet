@@ -21,7 +21,8 @@ pub data Plan {
 // The papers didn't fit in the printer. They would with a table for each of these groups.
 pub data TooFewTables { groups: List<Group> }
 
-pub fn make(papers: [Paper], printer: Printer) -> Plan {
+// It uses no clock, random seed or other port, so the same input always gives the same plan.
+pub fn make(papers: [Paper], printer: Printer) -> Plan uses nothing {
   // The plan fits the printer, and every paper has a table.
   claim if succeeds {
     result.grid.levels.size == printer.lines

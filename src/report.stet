@@ -8,7 +8,7 @@ import ./paper { Paper }
 import ./plan { Plan }
 
 // `top` is the most colors to list for each paper.
-pub fn describe(papers: [Paper], plan: Plan, top: Size) -> Text {
+pub fn describe(papers: [Paper], plan: Plan, top: Size) -> Text uses nothing {
   var summary: List<List<Text>> = [
     ["paper", "table", "ink limit", "entries cut", "tolerance", "worst", "mean"],
   ]
