@@ -41,17 +41,6 @@ pub spec fn Grid.cell_of(self, level: u8) -> Int {
 pub proof fn cell_of_line(grid: Grid, line: Int) {
   require 0 <= line < grid.levels.size
   claim grid.cell_of(grid.levels[line]) == min(line, grid.levels.size - 2)
-
-  cell = grid.cell_of(grid.levels[line])
-  if line < cell { lines_rise(grid, line, cell) }
-  if cell + 1 < line { lines_rise(grid, cell + 1, line) }
-}
-
-pub proof fn lines_rise(grid: Grid, first: Int, second: Int) {
-  require 0 <= first < second < grid.levels.size
-  claim grid.levels[first] < grid.levels[second]
-
-  if first + 1 < second { lines_rise(grid, first, second - 1) }
 }
 
 pub fn Grid.new(take levels: Levels) -> Grid {
@@ -107,12 +96,6 @@ pub fn Grid.lines_around(self, level: u8) -> (Int, Int) {
   claim every line in 0..@levels.size {
     (@levels[line] <= level) == (line <= result.0)
       and (@levels[line] >= level) == (line >= result.1)
-  }
-
-  prove every first in 0..@levels.size, second in first + 1..@levels.size {
-    @levels[first] < @levels[second]
-  } by {
-    lines_rise(self, first, second)
   }
 
   at = @locate(level)

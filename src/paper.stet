@@ -123,7 +123,6 @@ pub fn Paper.tolerates(self, reduced: ColorTable) -> Bool {
       <= @tolerance
   } by {
     node_has_lines(@source.grid, red, green, blue)
-    prove @sample(@source.grid.node(red, green, blue)).error_in(reduced) <= @tolerance
   }
 
   true

@@ -73,8 +73,6 @@ pub proof fn rounding_adds_two_at_most(stored: ColorTable, color: Color, limit: 
   prove every corner in 0..4 {
     blend.weights[corner] * total(stored.entries[blend.nodes[corner]])
       <= blend.weights[corner] * limit
-  } by {
-    mul_monotonic(total(stored.entries[blend.nodes[corner]]), limit, blend.weights[corner])
   }
 
   prove stored.weighted_sum(blend, 0)
@@ -82,7 +80,6 @@ pub proof fn rounding_adds_two_at_most(stored: ColorTable, color: Color, limit: 
       + stored.weighted_sum(blend, 2)
       + stored.weighted_sum(blend, 3)
     <= limit * blend.whole
-  prove total(mixed) * blend.whole <= (limit + 2) * blend.whole
 }
 
 // A color that has an entry is printed with just that entry.
@@ -95,11 +92,6 @@ pub proof fn entries_print_exactly(stored: ColorTable, red: Int, green: Int, blu
   cell_of_line(stored.grid, green)
   cell_of_line(stored.grid, blue)
   whole = interpolation.volume(stored, color)
-  last = stored.grid.levels.size - 1
-  (r, g, b) = interpolation.shares(stored, color)
-  prove r == if red == last { whole } else { 0 }
-  prove g == if green == last { whole } else { 0 }
-  prove b == if blue == last { whole } else { 0 }
   prove every ink in 0..4 {
     interpolation.unrounded(stored, color, ink) == whole * stored.entry(red, green, blue)[ink]
   }
