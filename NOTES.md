@@ -29,7 +29,8 @@
   lose their colored inks, even if one of them was a rich black.
 - If a source uses ink for white, that's cleared, and the report says "white cleared".
 - If a source uses only black ink for the color black, that amount is kept exactly. A shared table
-  has the largest such amount among its papers. Only the table's ink limit can lower it.
+  has the largest such amount among its papers. Only the table's ink limit can lower it. A paper
+  with a rich black gets that black too if it shares the table, and the difference counts as error.
 - An ink limit shrinks cyan, magenta and yellow in proportion, and cuts black only after they're gone.
 - A shared table has the lowest ink limit of its papers.
 - The limit applies to stored entries. Between them, the printer's rounding can add up to 2 in all.
@@ -41,5 +42,6 @@
   while a paper is over its tolerance.
 - The same input always gives the same output. In the report, tables are numbered from 1 in the order
   of the output file, equal shifts are in order of red, green and blue, and a shift of 0 isn't listed.
+- An output that's a device, such as /dev/stdout, is written directly, and before the report.
 - A paper's file has to be inside the folder. Two papers may name the same file, but not have the
   same name.

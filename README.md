@@ -60,20 +60,50 @@ NOTES.md says why, and lists the other choices that were made.
 
 ## What's proved, and what isn't
 
-Proved of the tables that are chosen, for any papers:
+**Proved** of the tables that are chosen, for any papers (the claims on `make`, in src/plan.stet):
 - White uses no ink.
-- A gray whose source entry uses only black ink still does, as does any gray between two such.
-- Every stored entry is four whole numbers, within the ink limit of each paper that uses it.
-- Every paper has a table, there are no more than `--tables`, and all have one grid of `--lines`.
+- A gray whose source entry uses only black ink still does, as does any gray between two such
+  entries that are neighbors.
+- If a paper uses only black ink for the color black, it's printed with only black ink. The amount
+  is the largest of any such paper that uses the table, cut to the lowest limit of all that use it.
+- Every stored entry is four whole numbers, within the ink limit of each paper that uses it. No
+  color between the entries is more than 2 over that limit.
+- All the tables have one grid, of `--lines` lines.
 
-Checked on every run, before anything is written: each paper that shares a table is within its
-tolerance at every source entry.
+Also proved:
+- The amounts that the program takes to be printed are those of textbook tetrahedral interpolation,
+  with halves rounded up. src/interpolation.stet defines them, apart from the code.
+- What's wanted at a source entry is no ink for white, and otherwise that entry within the paper's
+  limit. The limit leaves alone an entry that's within it. It cuts any other to just the limit,
+  black last, and leaves each colored ink less than one step from its share.
+- The JSON reads back as the chosen grid and entries, and each table names just the papers that use
+  it. That's the text which the command hands to `deliver`, the only function that writes files.
+- A file is read only after a check has found that it isn't the output.
 
-Only tested: reading the CSV and writing the JSON, the amounts that interpolation gives, the report,
-that pure black isn't lightened, that a failed run keeps the last output, and how good the grid, the
-entries and the groups are. test/rules.py checks the output with an interpolator of its own. The
-grid and the entries come from searches that may miss the best answer, so a share that only just
-fits can be missed.
+**Checked on every run,** before anything is written, since the search for groups isn't proved:
+- Each paper that shares a table is within its tolerance at every source entry. The check is proved
+  to test exactly that, by the printed and wanted amounts above.
+- Each paper has just one table, and there are no more than `--tables`.
+
+The proofs start from the papers as they were read, and end before the file is saved. They're about
+runs that produce tables, and don't say that any run does. Nor can they say that a real printer
+interpolates this way.
+
+**Only tested:**
+- Reading the CSV, the report, the warnings and the exit codes.
+- Which way a colored ink's share is rounded when the limit cuts it.
+- Saving the file, and that a failed run keeps the last output. If the disk fails or the run is
+  killed during the save itself, the file is the old one or the new one, and never a part.
+- That the same input gives the same output, on any number of cores and with its rows in any order.
+  The compiler does check that the plan, the JSON and the report use no clock or outside randomness.
+- That papers which can share do, and how good the grid and the entries are. Those come from
+  searches that may miss the best answer, so a share that only just fits can be missed.
+
+test/checker.py checks the built program's file, report and warnings with an interpolator of its
+own. It gets the sample papers, and 150 generated sets that have uneven levels, rich grays, inked
+whites and limits that cut a shared table. To try more sets, run this in an empty folder:
+
+    PROGRAM=PROJECT/tmp/main PROJECT/test/odd_papers.py 3000
 
 ## Speed
 

@@ -1,5 +1,5 @@
 #!/usr/bin/env python3
-"""Checks the built program on generated papers, by checker.py. For a longer search, give it a count."""
+"""Checks the built program on generated papers, by checker.py: odd_papers.py [COUNT]"""
 import itertools
 import os
 import random
