@@ -32,6 +32,21 @@ test "sources with different levels can share" {
   expect make([flat_paper(9, 0), flat_paper(9, 0, inner: [200])], three_lines).table_of == [0, 0]
 }
 
+// Returns a paper whose cyan falls in a straight line from `most`, with a level every `step`.
+fn ramp_paper(most: Int, step: Int) -> Paper {
+  dense = grid_with(List.filled_by(255 / step, at => u8(at * step)))
+  paper_of(
+    ColorTable.filled_by(dense, at => [u8(most * (255 - at.red) / 255), 0, 0, 0]),
+    tolerance: 12,
+  )
+}
+
+test "a paper with few entries shares with one that has many" {
+  // A ramp from 108 is within 9 of both.
+  papers = [ramp_paper(100, step: 8), ramp_paper(116, step: 255)]
+  expect make(papers, Printer { lines: 2, max_tables: 1 }).table_of == [0, 0]
+}
+
 test "identical papers don't share a table that's outside their tolerance" {
   twin = flat_paper(100, 3, inner: [200])
   expect make([twin, twin], roomy).table_of == [0, 1]
