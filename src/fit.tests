@@ -116,3 +116,34 @@ test "two papers share when a table exists that has one step to spare" {
   reduced = fitted(hidden.grid, group)
   for paper in group { expect paper.tolerates(reduced) }
 }
+
+// Returns a paper that's up to `gap` from the hidden table, with `slack` to spare in its tolerance.
+fn paper_beside(hidden: ColorTable, dense: Grid, gap: Int, slack: Int) -> Paper {
+  var moved = copy hidden
+  for edit inks in moved.entries[..hidden.entries.size - 1] {
+    inks = per_ink(ink => u8(Int(inks[ink]) + if ink % 2 == 0 { gap } else { -gap }))
+  }
+
+  paper_of(ColorTable.filled_by(dense, at => moved.lookup(at)), tolerance: u8(gap.abs() + slack))
+}
+
+// Returns a grid whose inner lines are every `step` up to `last`.
+fn grid_by(step: Int, last: Int) -> Grid {
+  grid_with(List.filled_by(last / step, at => u8((at + 1) * step)))
+}
+
+// The seeds are fixed, since the fit is a search and doesn't find every table that exists.
+test "a paper shares a table that has two steps to spare, however the others outweigh it" {
+  (dense, copies) = each((grid_by(8, 240), 1), (grid_by(2, 60), 1), (grid_by(16, 240), 6))
+  sparse = each(grid_with([]), grid_by(64, 240), grid_by(30, 240))
+  var rng = random.new(each(0..4))
+  coarse = grid_with([u8(16 + rng.below(200))])
+  var hidden = ColorTable.filled_by(coarse, _ => { per_ink(_ => u8(80 + rng.below(120))) })
+  hidden.entries[26] = [0, 0, 0, 0]
+
+  group = List.filled(copies, paper_beside(hidden, dense, 2 + rng.below(10), slack: 2))
+    + [paper_beside(hidden, sparse, -2 - rng.below(10), slack: 2)]
+  for paper in group { expect paper.tolerates(hidden) }
+  reduced = fitted(coarse, group)
+  for paper in group { expect paper.tolerates(reduced) }
+}
