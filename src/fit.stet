@@ -38,6 +38,7 @@ pub fn fitted(grid: Grid, group: [Paper]) -> ColorTable {
   constraints = Constraints.new(grid, group)
   var equations = equations_for(grid, group), reduced = sampled_within(constraints, grid, group[0])
   var best = reduced, best_excess = F64.infinity(), best_round = 0, round = 0
+  var misses = group.map(paper => List<Miss?>.filled(paper.sample_count(), none))
   while round - best_round <= patience {
     invariant reduced.grid == grid and constraints.allow_all(reduced.entries)
     invariant best.grid == grid and constraints.allow_all(best.entries)
@@ -49,7 +50,14 @@ pub fn fitted(grid: Grid, group: [Paper]) -> ColorTable {
     if excess < best_excess { (best, best_excess, best_round) = (reduced, excess, round) }
     if excess < 1.0 { break }
     for at, paper in group {
-      add_misses(edit equations, paper, reduced, errors[at], max(1.0, 0.8 * excess))
+      add_misses(
+        edit equations,
+        edit misses[at],
+        paper,
+        reduced,
+        errors[at],
+        max(1.0, 0.8 * excess),
+      )
     }
   }
 
@@ -67,10 +75,19 @@ fn worst_excess(group: [Paper], errors: [List<u8>]) -> F64 {
   worst
 }
 
-// Adds weight to each ink of each entry whose excess is above `bar`. The steps are small and equal,
-// since growing ones make the fit swing from one side of a narrow tolerance to the other.
+// A source entry that was above the bar in the last round, and how often its step has been doubled.
+data Miss { error: u8, doublings: u8 }
+
+// This is enough for one entry to outweigh the densest source. It keeps the weights finite when an
+// entry can't be helped.
+const max_doublings = 30
+
+// Adds weight to each ink of each entry whose excess is above `bar`. The steps start small, since
+// large ones make the fit swing from one side of a narrow tolerance to the other. An entry's step
+// doubles whenever the last one didn't help it, as when another paper has far more entries nearby.
 fn add_misses(
   edit equations: Equations,
+  edit misses: [Miss?],
   paper: Paper,
   reduced: ColorTable,
   errors: [u8],
@@ -78,14 +95,26 @@ fn add_misses(
 ) {
   // In a denser source, an entry has more neighbors to outweigh. These numbers came from trials.
   density = F64(paper.sample_count()) / F64(reduced.entries.size)
-  extra = max(2.0, density / 25.0) * weight_of(paper)
+  first_step = max(2.0, density / 25.0) * weight_of(paper)
   allowed = bar * paper.allowance()
   for node, error in errors {
-    if F64(error) <= allowed { continue }
+    if F64(error) <= allowed {
+      misses[node] = none
+      continue
+    }
+
+    doublings = match misses[node] {
+      some(last) if error >= last.error => min(last.doublings + 1, max_doublings)
+      some(last) => last.doublings
+      none => 0
+    }
+
+    misses[node] = Miss { error, doublings }
+    step = first_step * 2.0.powi(doublings)
     sample = paper.sample(node)
     printed = reduced.lookup(sample.color)
     weight = per_ink(ink => {
-      if (F64(printed[ink]) - F64(sample.wanted[ink])).abs() > allowed { extra } else { 0.0 }
+      if (F64(printed[ink]) - F64(sample.wanted[ink])).abs() > allowed { step } else { 0.0 }
     })
 
     equations.add(reduced.grid, sample, weight)
