@@ -1,5 +1,5 @@
 import ./color_table { ColorTable }
-import ./grid { gray }
+import ./grid { Color, gray }
 import ./helpers { grid_with, paper_of, random_table }
 
 type FewLines = Int where 2 <= it <= 9
@@ -58,4 +58,14 @@ test "a bend is found in a source that's too large to try whole" {
   large = paper_of(ColorTable.filled_by(every_level(7), at => [0, 0, 0, bent(at.blue, 49)]))
   expect large.sample_count() > max_probes
   expect choose_grid([large], 3).levels == [0, 49, 255]
+}
+
+// Returns a paper that uses ink for just this color.
+fn spot_paper(dense: Grid, spot: Color) -> Paper {
+  paper_of(ColorTable.filled_by(dense, at => [0, 0, if at == spot { 40 } else { 0 }, 0]))
+}
+
+test "lines go to one odd entry in a source that's too large to try whole" {
+  large = spot_paper(every_level(7), Color { red: 255, green: 255, blue: 70 })
+  expect large.tolerates(fit.sampled(choose_grid([large], 9), large))
 }
