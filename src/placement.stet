@@ -11,11 +11,14 @@ pub type LineCount = Int where 2 <= it <= 256
 // Starts with evenly spaced lines. Then it takes each inner line out in turn, and puts it back
 // wherever it removes the most error, until no such move helps. So lines drift from the levels that
 // interpolate well to those where the errors are worst.
-pub fn choose_grid(papers: [Paper], count: LineCount) -> Grid {
+//
+// Hundreds of grids are tried, so a large source is stood in for by a draw of `max_probes` entries.
+// The default is enough for all of a source with 33 levels.
+pub fn choose_grid(papers: [Paper], count: LineCount, max_probes: Size = 40_000) -> Grid {
   claim result.levels.size == count
 
   candidates = candidate_levels(papers, count)
-  probes = papers.map(paper => probes_of(paper))
+  probes = papers.map(paper => probes_of(paper, max_probes))
   var levels = spread(candidates, count)
   var cost = cost_of(levels, papers, probes), has_moved = true
   while has_moved {
@@ -56,11 +59,7 @@ fn cost_of(levels: [u8], papers: [Paper], probes: [List<Sample>]) -> F64 {
   cost
 }
 
-// Hundreds of grids are tried, so a large source is stood in for by about this many entries. It's
-// enough for all of a source with 33 levels.
-const max_probes = 40_000
-
-fn probes_of(paper: Paper) -> List<Sample> {
+fn probes_of(paper: Paper, max_probes: Size) -> List<Sample> {
   count = paper.sample_count()
   if count <= max_probes { return List.filled_by(count, node => paper.sample(node)) }
 

@@ -56,8 +56,8 @@ test "a line separates a rich black from the black-only grays" {
 
 test "a bend is found in a source that's too large to try whole" {
   large = paper_of(ColorTable.filled_by(every_level(7), at => [0, 0, 0, bent(at.blue, 49)]))
-  expect large.sample_count() > max_probes
-  expect choose_grid([large], 3).levels == [0, 49, 255]
+  expect large.sample_count() > 40_000
+  expect choose_grid([large], 3, max_probes: 40_000).levels == [0, 49, 255]
 }
 
 // Returns a paper that uses ink for just this color.
@@ -68,4 +68,18 @@ fn spot_paper(dense: Grid, spot: Color) -> Paper {
 test "lines go to one odd entry in a source that's too large to try whole" {
   large = spot_paper(every_level(7), Color { red: 255, green: 255, blue: 70 })
   expect large.tolerates(fit.sampled(choose_grid([large], 9), large))
+}
+
+test "an odd entry gets its lines, wherever it is and however few entries are drawn" {
+  dense = every_level(15)
+  level = dense.levels[each(1..17)]
+  spot = each(
+    Color { red: 255, green: 255, blue: level },
+    Color { red: level, green: 0, blue: level },
+    Color { red: 0, green: level, blue: 255 },
+  )
+
+  papers = [paper_of(ColorTable.filled_by(dense, _ => [0, 0, 0, 0])), spot_paper(dense, spot)]
+  chosen = choose_grid(papers, 9, max_probes: each(1, 300))
+  expect papers[1].tolerates(fit.sampled(chosen, papers[1]))
 }
