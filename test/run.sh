@@ -24,3 +24,17 @@ test "$(cat kept.json)" = earlier
 "$PROGRAM" papers --lines 9 --tables 3 -o /dev/stdout | cat > piped
 head -n 1 piped | cmp - tables.json
 grep -q '^Grid lines' piped
+
+# They can go to a pipe that isn't standard output, as with `-o >(gzip)`, or to a named one.
+"$PROGRAM" papers --lines 9 --tables 3 -o /dev/fd/3 3>&1 > /dev/null | cmp - tables.json
+mkfifo named
+timeout 60 cat named > from_named &
+"$PROGRAM" papers --lines 9 --tables 3 -o named
+wait $!
+cmp from_named tables.json
+
+# A file that's only reached through a descriptor can't be replaced in one step, so it's kept.
+code=0
+"$PROGRAM" papers --lines 9 --tables 3 -o /dev/fd/3 3>> kept.json > /dev/full 2> err || code=$?
+test "$code" = 3
+test "$(cat kept.json)" = earlier
