@@ -42,6 +42,8 @@
   while a paper is over its tolerance.
 - The same input always gives the same output. In the report, tables are numbered from 1 in the order
   of the output file, equal shifts are in order of red, green and blue, and a shift of 0 isn't listed.
-- An output that's a device, such as /dev/stdout, is written directly, and before the report.
+- An output that's a pipe or a device, such as /dev/stdout, is written directly, and before the
+  report. A descriptor such as /dev/fd/3 is refused if it leads to a file that isn't empty. If the
+  reader closes /dev/stdout before the tables end, the run exits with 141, as other tools do.
 - A paper's file has to be inside the folder. Two papers may name the same file, but not have the
   same name.

@@ -82,16 +82,16 @@ fn read_papers(folder: Path, out: Path) -> List<Paper> {
 // Prints the report before the new tables replace the last output, so that a run which fails to
 // print it has changed nothing.
 fn deliver(out: Path, tables: Str, description: Str) {
-  claim never uses files except [io.save_with, io.save]
+  claim never uses files except [io.save_with, io.save_or_print]
 
   io.save_with(out, add => {
     add(tables)
     io.write_stdout(description) catch e {
       fail error.other("the report couldn't be printed, so the tables weren't written: {e}")
     }
-  }) catch io.Error { reason: :invalid, .. } {
-    // A device such as /dev/stdout can only be written directly, and holds no last output.
-    io.save(out, tables)
+  }) catch io.Error { reason: :invalid | :not_file, .. } {
+    // A pipe or a device can only be written directly, and holds no last output.
+    io.save_or_print(out, add => add(tables))
     io.write_stdout(description)
   }
 }
