@@ -102,6 +102,14 @@ test "bad input is named, and the last output is kept" with scenarios {
   })
 }
 
+test "a paper's file can be named in any way that stays inside the folder" with scenarios {
+  name = each("./plain.csv", "more/plain.csv", "./more//plain.csv")
+  with_papers("plain,{name},400,0", () => {
+    write_file("in/more/plain.csv", plain)
+    expect run_command(command).exit_code == 0
+  })
+}
+
 test "the output can't replace an input" with scenarios {
   name = each("papers.csv", "plain.csv", "second.csv")
   with_papers("plain,plain.csv,400,0\nsecond,second.csv,400,0", () => {
