@@ -45,5 +45,5 @@
 - An output that's a pipe or a device, such as /dev/stdout, is written directly, and before the
   report. A descriptor such as /dev/fd/3 is refused if it leads to a file that isn't empty. If the
   reader closes /dev/stdout before the tables end, the run exits with 141, as other tools do.
-- A paper's file has to be inside the folder. Two papers may name the same file, but not have the
-  same name.
+- A paper's file has to be inside the folder, with no `..` in its path and no link that leads out.
+  Two papers may name the same file, but not have the same name.

@@ -56,10 +56,13 @@ fn invalid(file: Str, reason: Str) -> error.Error {
 
 // Reads a file in the folder of papers, unless the output would replace it.
 fn read_input(folder: Path, name: Str, out: Path) -> Text {
-  claim never uses files except [io.is_same_file, io.read_text]
+  claim never uses files except [Path.resolve_inside, io.is_same_file, io.read_text]
   claim before io.read_text(path, _) { last io.is_same_file(path, out) returned false }
 
-  path = folder.inside(name) else fail invalid(name, "isn't a path inside the papers' folder")
+  path = folder.resolve_inside(name) catch :invalid | :has_dot_dot | :absolute_outside {
+    fail invalid(name, "isn't a path inside the papers' folder")
+  }
+
   if io.is_same_file(path, out) { fail invalid(name, "the output would replace it") }
   io.read_text(path)
 }

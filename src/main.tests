@@ -111,9 +111,10 @@ test "a paper's file can be named in any way that stays inside the folder" with 
 }
 
 test "the output can't replace an input" with scenarios {
-  name = each("papers.csv", "plain.csv", "second.csv")
-  with_papers("plain,plain.csv,400,0\nsecond,second.csv,400,0", () => {
+  name = each("papers.csv", "plain.csv", "second.csv", "./third.csv")
+  with_papers("plain,plain.csv,400,0\nsecond,second.csv,400,0\nthird,./third.csv,400,0", () => {
     write_file("in/second.csv", plain)
+    write_file("in/third.csv", plain)
     before = read_file("in/{name}")
     expect_refusal(
       "in --lines 2 --tables 2 -o in/{name}",
