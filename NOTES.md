@@ -4,14 +4,24 @@
 - **How does the printer interpolate?** The spec doesn't say. We assume tetrahedral interpolation,
   with each ink rounded to the nearest whole number, on a grid that has the same lines for red,
   green and blue. A gray then depends only on gray entries. A trilinear printer would mix colored
-  neighbors into it, so rules 2 and 4 wouldn't hold there.
+  neighbors into it, so rules 2 and 4 wouldn't hold there. With the sample papers and 9 lines, a
+  gray would get up to 33 of a colored ink.
 - **Does the ink that a limit takes away count as error?** We assume that it doesn't. A paper's
   error is measured from its source after its own limit is applied and white is cleared. Ink that's
-  lost to another paper's lower limit, in a shared table, does count.
+  lost to another paper's lower limit, in a shared table, does count. So the report's worst shift
+  for the sample's plain paper is 14, though its limit takes up to 47 of one ink.
 - **What is an error?** The tables hold no color measurements, so we take the largest difference in
   any one ink, on the same scale of 0 to 255.
 - **What if a paper misses its tolerance even with a table of its own?** The spec only makes the
-  tolerance a condition for sharing. So that paper gets its own table, with a warning.
+  tolerance a condition for sharing. So that paper gets its own table, with a warning, and the
+  run exits with 0 however large the error is.
+- **Is a quick search for the grid good enough?** We assume so. It moves one line at a time, so it
+  can stop at a poor grid when a better one needs two lines to move together. One source that the
+  lines 0, 32, 80, 255 hold exactly gets 0, 64, 143, 255 and an error of 13. Several starts would
+  miss less, and take that many times as long. An option to name the lines is another way.
+- **When the papers don't fit, should the message give the fewest tables that would do?** It gives
+  the first split that's found, so it can say "They fit in 12" when `--tables 10` succeeds. Finding
+  the fewest would take a search for each smaller number.
 
 ## Rules that must always hold
 1. White uses no ink, on any paper.
@@ -21,7 +31,8 @@
 4. Papers share a table only if each stays within its tolerance at every one of its source entries.
 5. What's written fits the printer: every paper has a table, there are no more tables than it holds,
    and they all have the same grid, of the size that it takes.
-6. A run that fails leaves the last output as it was, and no run overwrites its own input.
+6. A run that fails leaves the last output as it was, and no run overwrites its own input. The one
+   exception is a disk failure or a kill during the save, which may leave the whole new file.
 
 ## Other rules
 - A gray counts as black-only if its source entry has no cyan, magenta or yellow, even if it has no

@@ -86,7 +86,8 @@ Also proved:
 - Each paper has just one table, and there are no more than `--tables`.
 
 The proofs start from the papers as they were read, and end before the file is saved. They're about
-runs that produce tables, and don't say that any run does. Nor can they say that a real printer
+runs that produce tables, and don't say that any run does. They put no bound on the errors of a
+paper that has a table to itself, so watch for its warning. Nor can they say that a real printer
 interpolates this way.
 
 **Only tested:**
@@ -94,10 +95,13 @@ interpolates this way.
 - Which way a colored ink's share is rounded when the limit cuts it.
 - Saving the file, and that a failed run keeps the last output. If the disk fails or the run is
   killed during the save itself, the file is the old one or the new one, and never a part.
-- That the same input gives the same output, on any number of cores and with its rows in any order.
-  The compiler does check that the plan, the JSON and the report use no clock or outside randomness.
+- That the same input gives the same output, on any number of cores and with the rows of a paper's
+  file in any order. The compiler does check that the plan, the JSON and the report use no clock or
+  outside randomness.
 - That papers which can share do, and how good the grid and the entries are. Those come from
-  searches that may miss the best answer, so a share that only just fits can be missed.
+  searches that may miss the best answer. So exit code 1 or a warning doesn't show that no tables
+  would do. The fit can miss a table that has a few steps to spare, and the grid can be well short
+  of the best. NOTES.md has an example.
 
 test/checker.py checks the built program's file, report and warnings with an interpolator of its
 own. It gets the sample papers, and 150 generated sets that have uneven levels, rich grays, inked
