@@ -1,8 +1,8 @@
 // Grids and tables that several modules' tests use.
 import random
 import ./color_table { ColorTable }
-import ./grid { Grid, gray }
-import ./inks { InkLimit }
+import ./grid { Color, Grid, gray }
+import ./inks { InkLimit, Inks, per_ink }
 import ./paper { Paper }
 
 // Returns a grid with lines at 0, 255 and these levels, which may be in any order.
@@ -28,6 +28,22 @@ pub fn random_source(grid: Grid, seed: u8) -> ColorTable {
   }
 
   source
+}
+
+// Returns the smooth inks that sample/make_papers.py gives a color.
+pub fn separated(color: Color, gain: F64, black_share: F64) -> Inks {
+  darkness = [color.red, color.green, color.blue].map(level => 1.0 - F64(level) / 255.0)
+  least = min(darkness[0], min(darkness[1], darkness[2]))
+  most = max(darkness[0], max(darkness[1], darkness[2]))
+  neutrality = (1.0 - (most - least)).powi(2)
+  amounts = darkness.map(each => each - least * neutrality)
+    + [least * (black_share + (1.0 - black_share) * neutrality)]
+  per_ink(ink => u8((255.0 * amounts[ink].pow(gain)).round().to_int_clamped(0, 255)))
+}
+
+// Returns a dense table that the coarse one holds exactly.
+pub fn blown_up(coarse: ColorTable, dense: Grid) -> ColorTable {
+  ColorTable.filled_by(dense, at => coarse.lookup(at))
 }
 
 pub fn paper_of(

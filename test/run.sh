@@ -3,8 +3,14 @@
 set -eu
 
 python3 "$(dirname "$0")/../sample/make_papers.py" papers
-"$PROGRAM" papers --lines 9 --tables 3 -o tables.json
+"$PROGRAM" papers --lines 9 --tables 3 -o tables.json > report
 grep -q '"papers":\["gloss"' tables.json
+
+# That's README.md's example. Each paper's worst error has to be within these.
+for bound in gloss:5 satin:6 matte:6 card:7 plain:8; do
+  worst=$(awk -v paper="${bound%:*}" '$1 == paper { print $6; exit }' report)
+  test "$worst" -le "${bound#*:}" || { echo "the worst error is $worst, for $bound" >&2; exit 1; }
+done
 
 # A link is another way for the output to name an input.
 ln -s papers/gloss.csv link
