@@ -1,6 +1,6 @@
 import ./color_table { ColorTable }
 import ./grid { Color, gray }
-import ./helpers { grid_with, paper_of, random_table }
+import ./helpers { blown_up, grid_with, paper_of, random_table, separated }
 
 type FewLines = Int where 2 <= it <= 9
 
@@ -82,4 +82,49 @@ test "an odd entry gets its lines, wherever it is and however few entries are dr
   papers = [paper_of(ColorTable.filled_by(dense, _ => [0, 0, 0, 0])), spot_paper(dense, spot)]
   chosen = choose_grid(papers, 9, max_probes: each(1, 300))
   expect papers[1].tolerates(fit.sampled(chosen, papers[1]))
+}
+
+fn evenly_spaced(count: Int) -> Grid {
+  grid_with(List.filled_by(count, line => u8((255 * line + (count - 1) / 2) / (count - 1))))
+}
+
+fn smooth_table(grid: Grid, edit rng: random.Rng) -> ColorTable {
+  (gain, black_share) = (1.0 + 1.4 * rng.float(), 0.6 + 0.4 * rng.float())
+  ColorTable.filled_by(grid, at => separated(at, gain, black_share))
+}
+
+// The seeds are fixed here and below, since a search may miss.
+test "nine in ten smooth sources that some grid holds exactly come out within one step" {
+  set_time_limit(120s)
+  count = each(4..=9)
+  var rng = random.new(count), misses = 0
+  dense = evenly_spaced(33)
+  for _ in 0..10 {
+    hidden = grid_with(rng.sample(dense.levels[1..32], count - 2))
+    paper = paper_of(blown_up(smooth_table(hidden, edit rng), dense), tolerance: 1)
+    if not paper.tolerates(fit.fitted(choose_grid([paper], count), [paper])) { misses += 1 }
+  }
+
+  expect misses <= 1
+}
+
+// Says how bad a grid is, from every entry of every source.
+fn badness(grid: Grid, papers: [Paper]) -> Int {
+  papers.sum(paper => paper.errors_in(fit.sampled(grid, paper)).sum(error => Int(error).pow(6)))
+}
+
+test "where no grid is exact, small sources get the best of all the grids" {
+  var rng = random.new(each(0..20))
+  dense = evenly_spaced(10)
+  papers = List.filled_by(rng.between(1, 3), _ => {
+    paper_of(smooth_table(dense, edit rng), ink_limit: rng.between(400, 760))
+  })
+
+  count = rng.between(4, 7)
+  chosen = badness(choose_grid(papers, count), papers)
+  var subsets: List<List<u8>> = [[]]
+  for level in dense.levels[1..9] { subsets.append(subsets.map(subset => subset + [level])) }
+  for inner in subsets {
+    if inner.size == count - 2 { expect chosen <= badness(grid_with(inner), papers) }
+  }
 }
