@@ -15,10 +15,6 @@
 - **What if a paper misses its tolerance even with a table of its own?** The spec only makes the
   tolerance a condition for sharing. So that paper gets its own table, with a warning, and the
   run exits with 0 however large the error is.
-- **Is a quick search for the grid good enough?** We assume so. It moves one line at a time, so it
-  can stop at a poor grid when a better one needs two lines to move together. One source that the
-  lines 0, 32, 80, 255 hold exactly gets 0, 64, 143, 255 and an error of 13. Several starts would
-  miss less, and take that many times as long. An option to name the lines is another way.
 - **When the papers don't fit, should the message give the fewest tables that would do?** It gives
   the first split that's found, so it can say "They fit in 12" when `--tables 10` succeeds. Finding
   the fewest would take a search for each smaller number.
@@ -49,6 +45,9 @@
   stops once they fit the printer.
 - The grid is chosen before the groups, from each paper's errors relative to its tolerance. Its lines
   are at levels that some source has, unless the printer takes more lines than that.
+- The grid search starts again up to 60 times, and stops at a grid that's exact. It may use a few
+  seconds on four cores, or four times the work of its first start if that's more. It counts work
+  and not time, so a slower machine takes longer and finds the same grid.
 - A table is fitted for the least squared error. Some of that is given up for the worst entries only
   while a paper is over its tolerance.
 - The same input always gives the same output. In the report, tables are numbered from 1 in the order

@@ -13,22 +13,22 @@ limit, lets similar papers share a table, and reports the colors that shift most
 `--lines` is how many grid lines the printer has on each axis, `--tables` is how many tables it
 holds, and `--top` is how many colors to list for each paper. That prints:
 
-    Grid lines: 0 32 64 96 128 167 199 231 255
+    Grid lines: 0 16 40 72 104 135 175 215 255
 
     paper  table  ink limit  entries cut  tolerance  worst  mean
-    gloss      1        720            0          8      5  1.47
-    satin      1        700            0          8      6  1.68
-    matte      2        560            0         10      6  1.64
-    card       2        540            0         10      7  1.82
-    plain      3        420          987         16     14  1.20
+    gloss      1        720            0          8      4  1.65
+    satin      1        700            0          8      5  1.74
+    matte      2        560            0         10      5  1.80
+    card       2        540            0         10      6  1.80
+    plain      3        420          987         16      7  1.15
 
     Colors that shift most:
-    paper  shift  rgb        wanted cmyk    printed cmyk
-    gloss      5  24,24,32   10,10,6,209    15,15,8,207
-    satin      6  24,24,32   9,9,5,208      15,15,8,207
-    matte      6  16,16,32   12,12,6,195    18,18,8,193
-    card       7  16,16,32   11,11,5,193    18,18,8,193
-    plain     14  16,16,167  190,189,16,25  176,176,15,24
+    paper  shift  rgb        wanted cmyk   printed cmyk
+    gloss      4  48,48,56   9,9,5,180     13,13,6,180
+    satin      5  56,56,64   8,8,4,169     13,13,6,170
+    matte      5  40,48,80   44,38,16,122  41,33,15,120
+    card       6  48,64,64   9,4,4,147     15,6,6,149
+    plain      7  24,24,247  205,205,0,0   198,198,0,0
 
 "Entries cut" counts the source entries that were over the ink limit. An error, or shift, is the
 largest difference in any one ink between what's printed and what's wanted, which is the source
@@ -100,8 +100,10 @@ interpolates this way.
   outside randomness.
 - That papers which can share do, and how good the grid and the entries are. Those come from
   searches that may miss the best answer. So exit code 1 or a warning doesn't show that no tables
-  would do. The fit can miss a table that has a few steps to spare, and the grid can be well short
-  of the best. NOTES.md has an example.
+  would do. The fit can miss a table that has a few steps to spare. The grid search tries many
+  starts, but it may still miss the best grid, and it judges a grid by quick tables that only
+  approximate the fitted ones. Of drawn smooth sources of 33 levels that some grid of 4 to 9 lines
+  holds exactly, at least nine in ten have to come out with a worst error of 1 or less.
 
 test/checker.py checks the built program's file, report and warnings with an interpolator of its
 own. It gets the sample papers, and 150 generated sets that have uneven levels, rich grays, inked

@@ -8,42 +8,101 @@ import ./paper { Paper, Sample }
 // How many lines the printer's grid has on each axis.
 pub type LineCount = Int where 2 <= it <= 256
 
-// Starts with evenly spaced lines, and moves them to where the errors are worst.
+const max_restarts = 60
+
+// The search may always do this many lookups, which take two to four seconds on four cores. Time
+// itself can't be the limit, since the same input has to give the same grid.
+const min_budget = 400_000_000
+
+// Starts with evenly spaced lines, and moves them to where the errors are worst. Moving one line at
+// a time often stops at a poor grid, so it then scatters some of the best grid's lines and starts
+// again, for as long as the budget lasts.
 //
-// Hundreds of grids are tried, so a large source is stood in for by a draw of `max_probes` entries.
-// The default is enough for all of a source with 33 levels. The draw may miss the worst entries, so
-// those join it each time the lines settle, until it has them.
+// Thousands of grids are tried, so a large source is stood in for by a draw of `max_probes`
+// entries. The default is enough for all of a source with 33 levels.
 pub fn choose_grid(papers: [Paper], count: LineCount, max_probes: Size = 40_000) -> Grid {
   claim result.levels.size == count
 
   candidates = candidate_levels(papers, count)
-  var probes = papers.map(paper => probes_of(paper, max_probes)), levels = spread(candidates, count)
+  var search = Search {
+    papers,
+    candidates,
+    probes: papers.map(each => probes_of(each, max_probes)),
+  }
+
+  var best = search.improved(spread(candidates, count))
+  if count == 2 or count == candidates.size { return Grid.new(best) }  // There's no other grid.
+
+  // An input so large that one start uses up the usual budget still gets a few more.
+  search.budget = max(min_budget, 4 * search.work)
+  var rng = random.new(1)
+  for _ in 0..max_restarts {
+    if search.is_spent() or search.cost_of(best) == 0.0 { break }
+    found = search.improved(scattered(best, candidates, edit rng))
+
+    // The best grid is scored again, since there may be more probes now.
+    if search.cost_of(found) < search.cost_of(best) { best = found }
+  }
+
+  Grid.new(best)
+}
+
+// Draws new places for a run of neighboring inner lines, which may be all of them.
+fn scattered(levels: [u8], candidates: [u8], edit rng: random.Rng) -> List<u8> {
+  claim result.size == levels.size
+
+  length = rng.between(1, levels.size - 2)
+  first = rng.between(1, levels.size - 1 - length)
+  room = candidates.filter(level => levels[first - 1] < level < levels[first + length])
+  var drawn = copy levels
+  for at, level in rng.sample(room, length).sorted() { drawn[first + at] = level }
+  drawn
+}
+
+type Search {
+  papers: [Paper],
+  candidates: [u8],
+  probes: List<List<Sample>>,  // For each paper, the source entries that a grid is scored by.
+  work: Int = 0,               // About how many lookups it has done.
+  budget: Int? = none,
+}
+
+fn Search.is_spent(self) -> Bool { @budget is some(most) and @work >= most }
+
+// Moves these lines until they settle. The probes may miss the worst entries, so those join them
+// each time that it does, until they have them.
+fn Search.improved(edit self, start: [u8]) -> List<u8> {
+  claim result.size == start.size
+
+  var levels = copy start
   loop {
-    levels = settled(levels, candidates, papers, probes)
+    levels = @settled(levels)
     grid = Grid.new(copy levels)
     var has_grown = false
-    for at, paper in papers {
-      missed = worse_than(probes[at], paper, grid)
+    for at, paper in @papers {
+      missed = worse_than(@probes[at], paper, grid)
       if not missed.is_empty() { has_grown = true }
-      probes[at].append(missed)
+      @probes[at].append(missed)
+      @work += paper.sample_count()
     }
 
-    if not has_grown { return grid }
+    if not has_grown { return levels }
   }
 }
 
 // Takes each inner line out in turn, and puts it back wherever it removes the most error, until no
 // such move helps. So lines drift from the levels that interpolate well to those that don't.
-fn settled(start: [u8], candidates: [u8], papers: [Paper], probes: [List<Sample>]) -> List<u8> {
+fn Search.settled(edit self, start: [u8]) -> List<u8> {
   claim result.size == start.size
 
-  var levels = copy start, cost = cost_of(start, papers, probes), has_moved = true
+  var levels = copy start, cost = @cost_of(start), has_moved = true
   while has_moved {
     has_moved = false
     for line in 1..start.size - 1 {
-      unused = candidates.filter(level => not levels.has(level))
+      if @is_spent() { return levels }
+      unused = @candidates.filter(level => not levels.has(level))
       trials = unused.map(level => moved(levels, line, level))
-      costs = parallel.map(trials, trial => cost_of(trial, papers, probes))
+      costs = @costs_of(trials, bar: cost)
       if costs.find_min_by(each => each) is some(best) and costs[best] < cost {
         (levels, cost, has_moved) = (trials[best], costs[best], true)
       }
@@ -61,19 +120,39 @@ fn moved(levels: [u8], line: Int, level: u8) -> List<u8> {
   others.sorted()
 }
 
+fn Search.cost_of(edit self, levels: [u8]) -> F64 {
+  @costs_of([copy levels], bar: F64.infinity())[0]
+}
+
+// Scores these grids side by side, and counts the work. A cost is only exact if it's below `bar`.
+fn Search.costs_of(edit self, trials: [List<u8>], bar: F64) -> List<F64> {
+  scores = parallel.map(trials, trial => @score(trial, bar))
+
+  // Three of the four cores may sit idle while the slowest trial ends, and that takes time too.
+  slowest = scores.map(score => score.work).max() else 0
+  @work += scores.sum(score => score.work) + 3 * slowest
+  scores.map(score => score.cost)
+}
+
+data Score { cost: F64, work: Int }
+
 // Scores a grid by the errors of quick tables on it. The high power lets the worst errors decide.
 // A plain maximum wouldn't do: with two equally bad places, no single move would lower it.
-fn cost_of(levels: [u8], papers: [Paper], probes: [List<Sample>]) -> F64 {
+// Most grids are far worse than the one to beat, so it stops as soon as the cost reaches `bar`.
+fn Search.score(self, levels: [u8], bar: F64) -> Score {
   grid = Grid.new(copy levels)
-  var cost = 0.0
-  for at, paper in papers {
+  var cost = 0.0, work = 0
+  for at, paper in @papers {
     reduced = fit.sampled(grid, paper)
-    for probe in probes[at] {
+    work += grid.node_count() + 256  // It looks up each node, and each gray.
+    for probe in @probes[at] {
       cost += (F64(probe.error_in(reduced)) / paper.allowance()).powi(6)
+      work += 1
+      if cost >= bar { return Score { cost, work } }
     }
   }
 
-  cost
+  Score { cost, work }
 }
 
 fn probes_of(paper: Paper, max_probes: Size) -> List<Sample> {
