@@ -90,6 +90,55 @@ test "nothing is written if the printer has too few tables" with scenarios {
   })
 }
 
+// Each paper's name, and how much cyan and magenta it uses. Putting each in the first group that
+// takes it makes four groups, but three will do.
+const seven: List<(Text, u8, u8)> = [
+  ("a", 130, 130),
+  ("b", 120, 120),
+  ("c", 100, 120),
+  ("d", 100, 130),
+  ("e", 130, 140),
+  ("f", 110, 130),
+  ("g", 110, 110),
+]
+
+test "the refusal names the fewest tables, and the groups that they'd have" with scenarios {
+  with_papers(seven.map(((name, _, _)) => "{name},{name}.csv,720,7\n").join(""), () => {
+    for (name, cyan, magenta) in seven {
+      source = ColorTable.filled_by(grid_with([]), at => {
+        [if at.red == 0 { cyan } else { 0 }, if at.green == 0 { magenta } else { 0 }, 0, 0]
+      })
+
+      write_file("in/{name}.csv", csv_of(source))
+    }
+
+    for tables in [1, 2] {
+      expect_refusal(
+        "in --lines 2 --tables {tables} -o out.json",
+        1,
+        "found no way to fit the papers in --tables {tables} within their tolerances. "
+          + "They fit in 3: a + e, b + g, c + d + f",
+      )
+    }
+
+    expect run_command("in --lines 2 --tables 3 --top 0 -o out.json") == CommandResult {
+      stdout: """
+        Grid lines: 0 255
+
+        paper  table  ink limit  entries cut  tolerance  worst  mean
+        a          1        720            0          7      5  2.50
+        b          2        720            0          7      5  3.75
+        c          3        720            0          7      7  4.25
+        d          3        720            0          7      3  2.25
+        e          1        720            0          7      5  2.50
+        f          3        720            0          7      7  4.25
+        g          2        720            0          7      5  3.75
+
+        """,
+    }
+  })
+}
+
 // Writes a smooth source that's blown up from the `coarse` inner lines to the `dense` ones.
 fn write_blown_up(file: Str, coarse: [u8], dense: [u8], gain: F64) {
   hidden = ColorTable.filled_by(grid_with(coarse), at => separated(at, gain, black_share: 0.7))
