@@ -125,6 +125,16 @@ pub fn make(papers: [Paper], printer: Printer) -> Plan uses nothing {
   Plan { grid, tables, table_of }
 }
 
+// If the papers are said to fit in some number of tables, then a printer with the same lines is
+// refused just when it holds fewer than that.
+pub proof fn names_the_fewest_tables(papers: [Paper], refused: Printer, other: Printer) {
+  require other.lines == refused.lines
+
+  claim if make(papers, refused) fails TooFewTables { groups } {
+    (make(papers, other) succeeds) == (other.max_tables >= groups.size)
+  }
+}
+
 // Returns the position of each paper's group.
 fn positions(groups: [Group], paper_count: Size) -> List<Int> {
   claim result.size == paper_count

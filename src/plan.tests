@@ -1,3 +1,4 @@
+import random
 import ./helpers { expect_protected, grid_with, paper_of, random_source }
 import ./inks { InkLimit }
 
@@ -57,6 +58,34 @@ test "too few tables is a failure that says what would fit" {
   expect make(papers, Printer { lines: 2, max_tables: 2 }) fails TooFewTables {
     groups: [[0, 2], [1], [3]],
   }
+}
+
+test "every refusal names the fewest tables that are accepted, and the groups that get them" {
+  var rng = random.new(each(0..200))
+  papers = List.filled_by(rng.between(4, 9), _ => {
+    (cyan, magenta) = (u8(100 + rng.below(35)), u8(100 + rng.below(35)))
+    paper_of(
+      ColorTable.filled_by(grid_with([]), _ => [cyan, magenta, 0, 0]),
+      tolerance: u8(rng.between(5, 9)),
+    )
+  })
+
+  var refusals = List<List<Group>>()
+  for max_tables in 1..=papers.size {
+    chosen = make(papers, Printer { lines: 2, max_tables }) catch e {
+      expect refusals.size == max_tables - 1  // No smaller printer was accepted.
+      refusals.push(e.groups)
+      continue
+    }
+
+    if max_tables > refusals.size + 1 { continue }
+    for groups in refusals {
+      expect groups.size == max_tables
+      expect positions(groups, papers.size) == chosen.table_of
+    }
+  }
+
+  expect refusals.size < papers.size
 }
 
 type Few = Int where 2 <= it <= 4

@@ -94,6 +94,8 @@ def try_seed(seed, seen):
         assert (process.stdout, written) == ("", "earlier")
         enough = int(re.search(r"They fit in (\d+):", process.stderr)[1])
         assert tables < enough <= len(papers)
+        one_fewer, _ = checker.run("papers", lines, enough - 1, top)
+        assert one_fewer.returncode == 1
         tables = enough
         process, written = checker.run("papers", lines, tables, top)
 
