@@ -15,9 +15,6 @@
 - **What if a paper misses its tolerance even with a table of its own?** The spec only makes the
   tolerance a condition for sharing. So that paper gets its own table, with a warning, and the
   run exits with 0 however large the error is.
-- **When the papers don't fit, should the message give the fewest tables that would do?** It gives
-  the first split that's found, so it can say "They fit in 12" when `--tables 10` succeeds. Finding
-  the fewest would take a search for each smaller number.
 
 ## Rules that must always hold
 1. White uses no ink, on any paper.
@@ -29,6 +26,8 @@
    and they all have the same grid, of the size that it takes.
 6. A run that fails leaves the last output as it was, and no run overwrites its own input. The one
    exception is a disk failure or a kill during the save, which may leave the whole new file.
+7. If a run says that the papers fit in N tables, the same command succeeds with `--tables N`, and
+   exits with 1 with any fewer.
 
 ## Other rules
 - A gray counts as black-only if its source entry has no cyan, magenta or yellow, even if it has no
@@ -43,6 +42,8 @@
 - The limit applies to stored entries. Between them, the printer's rounding can add up to 2 in all.
 - Papers share where they can, even if the printer has tables to spare. The search for fewer groups
   stops once they fit the printer.
+- The groups that "They fit in N" lists are the ones that `--tables N` writes. N is the fewest that
+  this program accepts, so a table that its fit misses doesn't count.
 - The grid is chosen before the groups, from each paper's errors relative to its tolerance. Its lines
   are at levels that some source has, unless the printer takes more lines than that.
 - The grid search starts again up to 60 times, and stops at a grid that's exact. It may use a few

@@ -39,6 +39,9 @@ tables, 2 for bad input, and 3 if the tables or the report couldn't be written. 
 printed before the new tables replace the old, so a run that can't print it changes nothing. A paper
 that's over its tolerance even with a table of its own gets a warning, and is still written.
 
+With exit code 1, the message names the fewest tables that it would accept, and their groups, as in
+"They fit in 3: a + e, b + g, c + d + f".
+
 ## Files
 
 The folder has a `papers.csv`. Ink amounts run from 0 to 255, and the limit (on the sum of all four)
@@ -71,6 +74,8 @@ NOTES.md says why, and lists the other choices that were made.
 - All the tables have one grid, of `--lines` lines.
 
 Also proved:
+- If the papers are refused and said to fit in N tables, then with the same `--lines` they're refused
+  for every smaller number, and for none from N up (`names_the_fewest_tables`, in src/plan.stet).
 - The amounts that the program takes to be printed are those of textbook tetrahedral interpolation,
   with halves rounded up. src/interpolation.stet defines them, apart from the code.
 - What's wanted at a source entry is no ink for white, and otherwise that entry within the paper's
@@ -86,12 +91,13 @@ Also proved:
 - Each paper has just one table, and there are no more than `--tables`.
 
 The proofs start from the papers as they were read, and end before the file is saved. They're about
-runs that produce tables, and don't say that any run does. They put no bound on the errors of a
-paper that has a table to itself, so watch for its warning. Nor can they say that a real printer
-interpolates this way.
+runs that end with tables or a refusal, and don't say that any run does. They put no bound on the
+errors of a paper that has a table to itself, so watch for its warning. Nor can they say that a real
+printer interpolates this way.
 
 **Only tested:**
 - Reading the CSV, the report, the warnings and the exit codes.
+- The words of the refusal, and that the groups which it lists are the ones that N tables get.
 - Which way a colored ink's share is rounded when the limit cuts it.
 - Saving the file, and that a failed run keeps the last output. If the disk fails or the run is
   killed during the save itself, the file is the old one or the new one, and never a part.

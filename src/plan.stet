@@ -18,7 +18,8 @@ pub data Plan {
   table_of: List<Int>,  // For each paper, the position of its table.
 }
 
-// The papers didn't fit in the printer. They would with a table for each of these groups.
+// The papers didn't fit in the printer. They would with a table for each of these groups, and
+// not with fewer.
 pub data TooFewTables { groups: List<Group> }
 
 // It uses no clock, random seed or other port, so the same input always gives the same plan.
@@ -131,7 +132,8 @@ pub proof fn names_the_fewest_tables(papers: [Paper], refused: Printer, other: P
   require other.lines == refused.lines
 
   claim if make(papers, refused) fails TooFewTables { groups } {
-    (make(papers, other) succeeds) == (other.max_tables >= groups.size)
+    (if make(papers, other) returns _ { other.max_tables >= groups.size })
+      and if make(papers, other) fails TooFewTables { .. } { other.max_tables < groups.size }
   }
 }
 
@@ -186,20 +188,35 @@ fn table_for(grid: Grid, papers: [Paper], group: Group) -> ColorTable {
 fn choose_groups(grid: Grid, papers: [Paper], max_tables: TableCount) -> List<Group> {
   claim if succeeds { result.size <= max_tables }
 
-  // Most pairs are plainly too different, which is much quicker to see than that a fit fails.
-  clashes = parallel.map(papers, paper => papers.map(other => paper.clashes_with(other)))
-  var search = grouping.Search.new(papers.size)
-  for allowed in [max_tables, papers.size] {
-    groups = search.split(allowed, group => {
-      not group.any(a => group.any(b => clashes[a][b]))
-        and is_tolerated(grid, members(papers, group))
-    }) else continue
+  if split(grid, papers, max_tables) is some(groups) { return groups }
 
+  // A fit may miss a table that exists, so one number's failure says nothing sure about another's.
+  // Every run that gets here tries them in the same order, and so stops at the same groups.
+  for allowed in 1..=papers.size {
+    invariant every fewer in 1..allowed { split(grid, papers, fewer) is none }
+
+    if allowed == max_tables { continue }
+    groups = split(grid, papers, allowed) else continue
     if groups.size > max_tables { fail TooFewTables { groups } }
     return groups
   }
 
   panic("each paper can have a table of its own")
+}
+
+// The search starts afresh, so that its answer doesn't depend on which numbers were tried before.
+fn split(grid: Grid, papers: [Paper], allowed: Int) -> List<Group>? {
+  claim if result is some(groups) { groups.size <= allowed }
+
+  // Most pairs are plainly too different, which is much quicker to see than that a fit fails.
+  clashes = parallel.map(papers, paper => papers.map(other => paper.clashes_with(other)))
+  var search = grouping.Search.new(papers.size)
+  groups = try search.split(allowed, group => {
+    not group.any(a => group.any(b => clashes[a][b])) and is_tolerated(grid, members(papers, group))
+  })
+
+  if groups.size > allowed { panic("the search keeps to the number that's allowed") }
+  groups
 }
 
 fn members(papers: [Paper], group: Group) -> List<Paper> { group.map(at => papers[at]) }
