@@ -1,21 +1,5 @@
 # Notes
 
-## Open questions about the spec
-- **How does the printer interpolate?** The spec doesn't say. We assume tetrahedral interpolation,
-  with each ink rounded to the nearest whole number, on a grid that has the same lines for red,
-  green and blue. A gray then depends only on gray entries. A trilinear printer would mix colored
-  neighbors into it, so rules 2 and 4 wouldn't hold there. With the sample papers and 9 lines, a
-  gray would get up to 33 of a colored ink.
-- **Does the ink that a limit takes away count as error?** We assume that it doesn't. A paper's
-  error is measured from its source after its own limit is applied and white is cleared. Ink that's
-  lost to another paper's lower limit, in a shared table, does count. So the report's worst shift
-  for the sample's plain paper is 14, though its limit takes up to 47 of one ink.
-- **What is an error?** The tables hold no color measurements, so we take the largest difference in
-  any one ink, on the same scale of 0 to 255.
-- **What if a paper misses its tolerance even with a table of its own?** The spec only makes the
-  tolerance a condition for sharing. So that paper gets its own table, with a warning, and the
-  run exits with 0 however large the error is.
-
 ## Rules that must always hold
 1. White uses no ink, on any paper.
 2. A gray that used only black ink still does, even if it falls between grid lines.
@@ -30,6 +14,13 @@
    exits with 1 with any fewer.
 
 ## Other rules
+- The printer interpolates tetrahedrally, rounds each ink to the nearest whole number, and has the
+  same lines for red, green and blue. A gray then depends only on gray entries, which rule 2 needs.
+- An error is the largest difference in any one ink, on the scale of 0 to 255. It's measured from the
+  paper's source after its own limit is applied and white is cleared. Ink that's lost to another
+  paper's lower limit, in a shared table, does count.
+- A paper that misses its tolerance even with a table of its own gets that table and a warning, and
+  the run exits with 0 however large the error is.
 - A gray counts as black-only if its source entry has no cyan, magenta or yellow, even if it has no
   black either, or if it lies between two such entries. The grid's gray entries on both sides of it
   lose their colored inks, even if one of them was a rich black.
