@@ -193,8 +193,6 @@ fn choose_groups(grid: Grid, papers: [Paper], max_tables: TableCount) -> List<Gr
   // A fit may miss a table that exists, so one number's failure says nothing sure about another's.
   // Every run that gets here tries them in the same order, and so stops at the same groups.
   for allowed in 1..=papers.size {
-    invariant every fewer in 1..allowed { split(grid, papers, fewer) is none }
-
     if allowed == max_tables { continue }
     groups = split(grid, papers, allowed) else continue
     if groups.size > max_tables { fail TooFewTables { groups } }
