@@ -119,6 +119,9 @@ whites and limits that cut a shared table. To try more sets, run this in an empt
 
 ## Speed
 
-On four cores, with 9 lines, five papers of 33 levels take a second, and forty take half a minute.
+On four cores, with 9 lines, five papers of 33 levels take two or three seconds, nearly all of it to
+search for the grid, and forty take up to half a minute. A refusal takes longer, since it tries each
+number of tables until one works.
+
 Two papers that have all 256 levels take one or two minutes and 800 MB (slow/largest.sh). Fitting a
 table takes about 300 bytes for each of its entries, and each core may be fitting one.
