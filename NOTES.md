@@ -11,7 +11,9 @@
 6. A run that fails leaves the last output as it was, and no run overwrites its own input. The one
    exception is a disk failure or a kill during the save, which may leave the whole new file.
 7. If a run says that the papers fit in N tables, the same command succeeds with `--tables N`, and
-   exits with 1 with any fewer.
+   exits with 1 with any fewer. That includes a run with `--keep`, where N counts the kept tables.
+8. A kept paper prints every color exactly as it did with the file that `--keep` names.
+9. Rules 1 to 6 hold whatever that file holds, and it counts as an input.
 
 ## Other rules
 - The printer interpolates tetrahedrally, rounds each ink to the nearest whole number, and has the
@@ -22,21 +24,23 @@
 - A paper that misses its tolerance even with a table of its own gets that table and a warning, and
   the run exits with 0 however large the error is.
 - A gray counts as black-only if its source entry has no cyan, magenta or yellow, even if it has no
-  black either, or if it lies between two such entries. The grid's gray entries on both sides of it
-  lose their colored inks, even if one of them was a rich black.
+  black either, or if it lies between two such entries. In a fitted table, the gray entries on both
+  sides of it lose their colored inks, even if one of them was a rich black.
 - If a source uses ink for white, that's cleared, and the report says "white cleared".
 - If a source uses only black ink for the color black, that amount is kept exactly. A shared table
   has the largest such amount among its papers. Only the table's ink limit can lower it. A paper
   with a rich black gets that black too if it shares the table, and the difference counts as error.
+  A kept table's black stays as shipped, whatever its papers now want, and that counts as error too.
 - An ink limit shrinks cyan, magenta and yellow in proportion, and cuts black only after they're gone.
-- A shared table has the lowest ink limit of its papers.
+- A shared table is fitted within the lowest ink limit of its papers.
 - The limit applies to stored entries. Between them, the printer's rounding can add up to 2 in all.
 - Papers share where they can, even if the printer has tables to spare. The search for fewer groups
   stops once they fit the printer.
 - The groups that "They fit in N" lists are the ones that `--tables N` writes. N is the fewest that
   this program accepts, so a table that its fit misses doesn't count.
 - The grid is chosen before the groups, from each paper's errors relative to its tolerance. Its lines
-  are at levels that some source has, unless the printer takes more lines than that.
+  are at levels that some source has, unless the printer takes more lines than that. With `--keep`,
+  it's the kept file's grid, even if no paper is kept.
 - The grid search starts again up to 60 times, and stops at a grid that's exact. It may use a few
   seconds on four cores, or four times the work of its first start if that's more. It counts work
   and not time, so a slower machine takes longer and finds the same grid.
@@ -49,3 +53,11 @@
   reader closes /dev/stdout before the tables end, the run exits with 141, as other tools do.
 - A paper's file has to be inside the folder, with no `..` in its path and no link that leads out.
   Two papers may name the same file, but not have the same name.
+- A kept table's grays are checked by what they print, so a trace of color that rounds away passes.
+- A kept paper that's refused is named with the first check that it fails, in the order white, grays,
+  limit, tolerance. That refusal comes before one for too few tables.
+- A new paper's pure black is compared after its own ink limit is applied. A redone paper is new in
+  every way, so it may join the table that it had, if another paper keeps that.
+- Papers are matched to the kept file by their exact names, so a renamed one is dropped and new.
+- The kept file may be laid out in any way. A field that the output doesn't have, a field that's
+  given twice and a number written as 3.0 are refused. A table that names no paper is freed.
