@@ -1,12 +1,15 @@
 // The file of reduced tables, which is JSON.
 import json { Json }
+import ./color_table { ColorTable }
+import ./grid { Grid, Levels }
 import ./paper { Paper }
 import ./plan { Plan }
+import ./shipped { Shipped, ShippedTable }
 
+// The grid isn't a list of u8s, nor an entry an array of them, since JSON would write those as
+// base64.
 data Output is Json { grid: List<Int>, tables: List<StoredTable> }
-
-// The amounts aren't u8s, since JSON would write those as base64.
-data StoredTable is Json { papers: List<Text>, entries: List<(Int, Int, Int, Int)> }
+data StoredTable is Json { papers: List<Text>, entries: List<(u8, u8, u8, u8)> }
 
 pub fn encode(papers: [Paper], plan: Plan) -> Text uses nothing {
   claim json.try_decode<Output>(result) is some(file) and file.describes(papers, plan)
@@ -37,7 +40,7 @@ fn Output.new(papers: [Paper], plan: Plan) -> Output {
 
   var tables = plan.tables.map(reduced => StoredTable {
     papers: [],
-    entries: reduced.entries.map(inks => (Int(inks[0]), Int(inks[1]), Int(inks[2]), Int(inks[3]))),
+    entries: reduced.entries.map(inks => (inks[0], inks[1], inks[2], inks[3])),
   })
 
   spec unnamed = tables
@@ -54,4 +57,44 @@ fn Output.new(papers: [Paper], plan: Plan) -> Output {
   }
 
   Output { grid: plan.grid.levels.map(level => Int(level)), tables }
+}
+
+pub type Problem =
+  | bad_grid
+  | wrong_count(number: Int, found: Int, needed: Int)
+  | repeated_paper(Text)
+
+pub Problem is Shown {
+  fn text(self) -> LogLine {
+    match self {
+      :bad_grid => "the grid doesn't rise from 0 to 255"
+      :wrong_count(number, found, needed) =>
+        "table {number} needs {needed} entries, and has {found}"
+      :repeated_paper(name) => "the paper {name} is named twice"
+    }
+  }
+}
+
+// Reads an earlier output, which may have been edited. It's strict, since the printer might read a
+// repeated field the other way, and an unknown one would be lost from the next output.
+pub fn decode(text: Str) -> Shipped uses nothing {
+  file = json.decode_strict<Output>(text)
+  levels = file.grid.map(level => u8.of(level) else fail Problem.bad_grid)
+  grid = Grid.new(Levels.of(levels) else fail Problem.bad_grid)
+
+  var names = Set<Text>(), tables = List<ShippedTable>()
+  for position, stored in file.tables {
+    if stored.entries.size != grid.node_count() {
+      fail Problem.wrong_count(position + 1, stored.entries.size, grid.node_count())
+    }
+
+    for name in stored.papers {
+      if not names.add(name) { fail Problem.repeated_paper(name) }
+    }
+
+    entries = stored.entries.map(((cyan, magenta, yellow, black)) => [cyan, magenta, yellow, black])
+    tables.push(ShippedTable { papers: stored.papers, reduced: ColorTable { grid, entries } })
+  }
+
+  Shipped { grid, tables }
 }
