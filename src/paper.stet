@@ -83,6 +83,15 @@ pub spec fn Paper.is_protected_by(self, reduced: ColorTable) -> Bool {
     and every entry in reduced.entries { total(entry) <= @ink_limit }
 }
 
+// The same rules, by what the table prints. A trace of color in an entry may round away.
+pub spec fn Paper.prints_safely_with(self, reduced: ColorTable) -> Bool {
+  reduced.lookup(white) == no_ink
+    and every level: u8 {
+      if @source.has_black_only_gray(level) { is_black_only(reduced.lookup(gray(level))) }
+    }
+    and every entry in reduced.entries { total(entry) <= @ink_limit }
+}
+
 // The amount that the source gives the color black, if it uses only black ink for that.
 pub spec fn Paper.pure_black(self) -> u8? {
   inks = @source.entry(0, 0, 0)

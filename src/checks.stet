@@ -1,0 +1,30 @@
+// The four checks that a table has to pass for a paper, when it wasn't fitted for that paper as it
+// is now.
+import ./color_table { ColorTable }
+import ./grid { gray, white }
+import ./inks { is_black_only, no_ink, total }
+import ./paper { Paper }
+
+pub table Check | failure: LogLine {
+  white         | "it prints white with ink"
+  grays         | "it prints a black-only gray with colored ink"
+  limit         | "it has an entry over the paper's ink limit"
+  tolerance     | "it's outside the paper's tolerance"
+}
+
+// The tolerance comes last, so if that's the answer, the table fails nothing else.
+pub fn first_failed(paper: Paper, reduced: ColorTable) -> Check? {
+  claim (result is none or result == :tolerance) == paper.prints_safely_with(reduced)
+  claim (result is none)
+    == (paper.prints_safely_with(reduced) and paper.is_within_tolerance(reduced))
+
+  if reduced.lookup(white) != no_ink { return :white }
+  for level in 0..256 {
+    is_pure = paper.source.has_black_only_gray(u8(level))
+    if is_pure and not is_black_only(reduced.lookup(gray(u8(level)))) { return :grays }
+  }
+
+  if reduced.entries.any(entry => total(entry) > paper.ink_limit) { return :limit }
+  if not paper.tolerates(reduced) { return :tolerance }
+  none
+}
