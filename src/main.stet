@@ -3,11 +3,13 @@ import cli
 import error
 import io
 import system
+import ./grouping { Group }
 import ./input
+import ./keeping { CantKeep, Misfit }
 import ./output
 import ./paper { Paper }
 import ./placement { LineCount }
-import ./plan { Printer, TableCount }
+import ./plan { Printer, TableCount, TooFewTables }
 import ./report
 
 // Refits dense color tables for a smaller printer. FOLDER holds papers.csv and the tables it names.
@@ -33,7 +35,7 @@ const list_name = "papers.csv"
 claim never uses files except [read_input, deliver]
 
 // The plan is for the printer that the command line describes.
-claim before plan.make(_, printer) {
+claim before plan.make(_, printer, _) {
   any cli.read<Options>(_, _, _, _, _) returned options {
     printer.lines == options.lines and printer.max_tables == options.tables
   }
@@ -42,7 +44,7 @@ claim before plan.make(_, printer) {
 // What's written is the plan that was made, for the papers that were read.
 claim before deliver(out, tables, _) {
   any read_papers(_, kept_apart) returned papers {
-    kept_apart == out and any plan.make(planned, _) returned chosen {
+    kept_apart == out and any plan.make(planned, _, _) returned chosen {
       identical(planned, papers) and any output.encode(named, encoded) returned text {
         identical(named, papers) and identical(encoded, chosen) and text == tables
       }
@@ -99,6 +101,22 @@ fn deliver(out: Path, tables: Str, description: Str) {
   }
 }
 
+fn refuse_printer(papers: [Paper], printer: Printer, groups: [Group]) -> u8 {
+  problem =
+    "found no way to fit the papers in --tables {printer.max_tables} within their tolerances"
+  remedy = "They fit in {groups.size}: {report.describe_groups(papers, groups)}"
+  io.report(1, "refit: {system.unquoted_line(problem)}. {system.unquoted_line(remedy)}")
+}
+
+fn refuse_to_keep(papers: [Paper], misfits: [Misfit]) -> u8 {
+  for misfit in misfits {
+    name = papers[misfit.paper].name
+    Log.line("refit: {name} can't keep its table: {misfit.check.failure}. Try --redo {name}")
+  }
+
+  2
+}
+
 fn main() -> u8 {
   // It succeeds just when the tables were delivered, so nothing may fail after that.
   claim if result == 0 { deliver returned _ } else { deliver never called or deliver failed _ }
@@ -108,10 +126,10 @@ fn main() -> u8 {
   papers = read_papers(options.folder.path(), out) catch e { return io.report(2, "refit: {e}") }
   printer = Printer { lines: options.lines, max_tables: options.tables }
   chosen = plan.make(papers, printer) catch e {
-    groups = report.describe_groups(papers, e.groups)
-    problem = "found no way to fit the papers in --tables {options.tables} within their tolerances"
-    remedy = "They fit in {e.groups.size}: {groups}"
-    return io.report(1, "refit: {system.unquoted_line(problem)}. {system.unquoted_line(remedy)}")
+    return match e {
+      TooFewTables(needed) => refuse_printer(papers, printer, needed.groups)
+      CantKeep(refused) => refuse_to_keep(papers, refused.misfits)
+    }
   }
 
   deliver(

@@ -5,8 +5,10 @@ import ./fit
 import ./grid { Color, Grid, gray, white }
 import ./grouping { Group }
 import ./inks { black, is_black_only, no_ink, total }
+import ./keeping { KeptTable }
 import ./paper { Paper }
 import ./placement { LineCount }
+import ./shipped { Update }
 
 pub type TableCount = Int where it >= 1
 
@@ -23,7 +25,9 @@ pub data Plan {
 pub data TooFewTables { groups: List<Group> }
 
 // It uses no clock, random seed or other port, so the same input always gives the same plan.
-pub fn make(papers: [Paper], printer: Printer) -> Plan uses nothing {
+pub fn make(papers: [Paper], printer: Printer, update: Update? = none) -> Plan uses nothing {
+  require if update is some(asked) { asked.shipped.grid.levels.size == printer.lines }
+
   // The plan fits the printer, and every paper has a table.
   claim if succeeds {
     result.grid.levels.size == printer.lines
@@ -49,13 +53,13 @@ pub fn make(papers: [Paper], printer: Printer) -> Plan uses nothing {
     }
   }
 
-  // Pure black keeps its amount. It's only lighter if it's at the ink limit of a paper that uses
-  // the table, and it's no darker than the pure black of one that does.
+  // In a table that isn't kept, pure black keeps its amount. It's only lighter if it's at the ink
+  // limit of a paper that uses the table, and it's no darker than the pure black of one that does.
   claim if succeeds {
     every at, paper in papers {
       position = result.table_of[at]
       if result.tables[position].lookup(gray(0)) returns printed {
-        if paper.pure_black() is some(amount) {
+        if paper.pure_black() is some(amount) and not result.keeps_table(position, papers, update) {
           is_black_only(printed)
             and (printed[black] >= amount or any other, sharer in papers {
               result.table_of[other] == position and printed[black] == sharer.ink_limit
@@ -95,9 +99,13 @@ pub fn make(papers: [Paper], printer: Printer) -> Plan uses nothing {
     }
   }
 
-  grid = placement.choose_grid(papers, printer.lines)
-  groups = choose_groups(grid, papers, printer.max_tables)
-  tables = tables_for(grid, papers, groups)
+  (grid, kept) = match update {
+    some(asked) => (asked.shipped.grid, keeping.kept_tables(papers, asked))
+    none => (placement.choose_grid(papers, printer.lines), List<KeptTable>())
+  }
+
+  groups = choose_groups(grid, papers, kept.map(each => each.group), printer.max_tables)
+  tables = kept.map(each => each.reduced) + tables_for(grid, papers, groups[kept.size..])
   table_of = positions(groups, papers.size)
   prove every at in 0..papers.size { papers[at].is_protected_by(tables[table_of[at]]) }
   prove every at, paper in papers, color: Color {
@@ -124,6 +132,12 @@ pub fn make(papers: [Paper], printer: Printer) -> Plan uses nothing {
   }
 
   Plan { grid, tables, table_of }
+}
+
+// True if a kept paper uses the table at this position.
+spec fn Plan.keeps_table(self, position: Int, papers: [Paper], update: Update?) -> Bool {
+  update is some(asked)
+    and any at, paper in papers { @table_of.get(at) == position and asked.keeps(paper.name) }
 }
 
 // If the papers are said to fit in some number of tables, then a printer with the same lines is
@@ -185,16 +199,22 @@ fn table_for(grid: Grid, papers: [Paper], group: Group) -> ColorTable {
   reduced
 }
 
-fn choose_groups(grid: Grid, papers: [Paper], max_tables: TableCount) -> List<Group> {
+// Returns the kept tables' groups, and then groups of the papers that are left.
+fn choose_groups(
+  grid: Grid,
+  papers: [Paper],
+  kept: [Group],
+  max_tables: TableCount,
+) -> List<Group> {
   claim if succeeds { result.size <= max_tables }
 
-  if split(grid, papers, max_tables) is some(groups) { return groups }
+  if split(grid, papers, kept, max_tables) is some(groups) { return groups }
 
   // A fit may miss a table that exists, so one number's failure says nothing sure about another's.
   // Every run that gets here tries them in the same order, and so stops at the same groups.
   for allowed in 1..=papers.size {
     if allowed == max_tables { continue }
-    groups = split(grid, papers, allowed) else continue
+    groups = split(grid, papers, kept, allowed) else continue
     if groups.size > max_tables { fail TooFewTables { groups } }
     return groups
   }
@@ -203,7 +223,16 @@ fn choose_groups(grid: Grid, papers: [Paper], max_tables: TableCount) -> List<Gr
 }
 
 // The search starts afresh, so that its answer doesn't depend on which numbers were tried before.
-fn split(grid: Grid, papers: [Paper], allowed: Int) -> List<Group>? {
+fn split(grid: Grid, papers: [Paper], kept: [Group], allowed: Int) -> List<Group>? {
+  claim if result is some(groups) { groups.size <= allowed }
+
+  if allowed < kept.size { return none }
+  waiting = List.filled_by(papers.size, at => at).filter(at => not kept.any(group => group.has(at)))
+  found = try split_all(grid, members(papers, waiting), allowed - kept.size)
+  kept + found.map(group => group.map(at => waiting[at]))
+}
+
+fn split_all(grid: Grid, papers: [Paper], allowed: Int) -> List<Group>? {
   claim if result is some(groups) { groups.size <= allowed }
 
   // Most pairs are plainly too different, which is much quicker to see than that a fit fails.

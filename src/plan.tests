@@ -72,7 +72,7 @@ test "every refusal names the fewest tables that are accepted, and the groups th
 
   var refusals = List<List<Group>>()
   for max_tables in 1..=papers.size {
-    chosen = make(papers, Printer { lines: 2, max_tables }) catch e {
+    chosen = make(papers, Printer { lines: 2, max_tables }) catch TooFewTables(e) {
       expect refusals.size == max_tables - 1  // No smaller printer was accepted.
       refusals.push(e.groups)
       continue
@@ -105,7 +105,7 @@ test "every plan keeps the rules" (
     paper_of(source, recipe.ink_limit, recipe.tolerance)
   })
 
-  chosen = make(papers, Printer { lines, max_tables }) catch e {
+  chosen = make(papers, Printer { lines, max_tables }) catch TooFewTables(e) {
     expect max_tables < e.groups.size <= papers.size
     return
   }

@@ -1,0 +1,94 @@
+// These go through `plan.make`, to see where each paper ends up.
+import ./grid { white }
+import ./helpers { grid_with, paper_of }
+import ./inks { InkLimit, Inks, no_ink }
+import ./plan { Plan, Printer, TooFewTables }
+import ./shipped { Shipped, ShippedTable }
+
+// Returns a table with these inks for every color but white.
+fn flat(inks: Inks, inner: [u8] = []) -> ColorTable {
+  ColorTable.filled_by(grid_with(inner), at => if at == white { no_ink } else { inks })
+}
+
+fn cyan(amount: u8) -> ColorTable { flat([amount, 0, 0, 0]) }
+
+fn cyan_paper(name: Str, amount: u8, tolerance: u8 = 5, ink_limit: InkLimit = 1020) -> Paper {
+  paper_of(cyan(amount), ink_limit, tolerance, name)
+}
+
+fn shipping(names: Str, reduced: ColorTable) -> ShippedTable {
+  ShippedTable { papers: names.words().map(name => "{name}"), reduced }
+}
+
+fn updated(
+  papers: [Paper],
+  tables: [ShippedTable],
+  redo: [Text] = [],
+  max_tables: Int = 9,
+) -> Plan {
+  grid = tables[0].reduced.grid
+  update = Update { shipped: Shipped { grid, tables: copy tables }, redo: copy redo }
+  plan.make(papers, Printer { lines: grid.levels.size, max_tables }, update)
+}
+
+test "kept tables come first, in their old order and unchanged" {
+  papers = [cyan_paper("new", 200), cyan_paper("b", 52), cyan_paper("a", 53), cyan_paper("c", 51)]
+  chosen = updated(papers, [shipping("a", cyan(50)), shipping("c b", cyan(51))])
+  expect chosen.table_of == [2, 1, 0, 1]
+  expect chosen.tables == [cyan(50), cyan(51), cyan(200)]
+}
+
+test "a table is freed when its papers are dropped or redone" {
+  tables = [shipping("gone a", cyan(50)), shipping("", cyan(70)), shipping("b lost", cyan(90))]
+  chosen = updated([cyan_paper("a", 51), cyan_paper("b", 91)], tables, redo: ["a"], max_tables: 2)
+  expect chosen.table_of == [1, 0]
+  expect chosen.tables == [cyan(90), cyan(51)]
+}
+
+test "the grid stays, even if no paper does" {
+  chosen = updated([cyan_paper("new", 0)], [shipping("gone", flat(no_ink, inner: [77]))])
+  expect chosen.grid.levels == [0, 77, 255]
+}
+
+test "every kept paper that fails a check is named" {
+  papers = [cyan_paper("c", 90, ink_limit: 89), cyan_paper("a", 55), cyan_paper("b", 56)]
+  expect updated(
+    papers,
+    [shipping("a b", cyan(50)), shipping("c", cyan(90))],
+    max_tables: 1,
+  ) fails CantKeep {
+    misfits: [Misfit { paper: 0, check: :limit }, Misfit { paper: 2, check: :tolerance }],
+  }
+}
+
+test "a table's only kept paper may be over its tolerance, but fail nothing else" {
+  tables = [shipping("a b gone", cyan(50))]
+  chosen = updated([cyan_paper("a", 99), cyan_paper("b", 50)], tables, redo: ["b"])
+  expect chosen.table_of == [0, 1] and chosen.tables[0] == cyan(50)
+  expect updated([cyan_paper("a", 10, ink_limit: 49)], tables) fails CantKeep {
+    misfits: [Misfit { paper: 0, check: :limit }],
+  }
+}
+
+test "a kept paper's pure black stays as shipped, and the difference is error" {
+  tables = [shipping("a b", flat([0, 0, 0, 250]))]
+  papers = ["a", "b"].map(name => paper_of(flat([0, 0, 0, 255]), tolerance: 5, name: name))
+  expect updated(papers, tables).tables == [flat([0, 0, 0, 250])]
+  expect updated([papers[0], Paper { ..papers[1], tolerance: 4 }], tables) fails CantKeep {
+    misfits: [Misfit { paper: 1, check: :tolerance }],
+  }
+}
+
+test "too few tables counts and lists the kept ones" {
+  tables = [shipping("b", cyan(50)), shipping("a", cyan(51))]
+  (a, b) = (cyan_paper("a", 51), cyan_paper("b", 50))
+  expect updated([a, b], tables, max_tables: 1) fails TooFewTables { groups: [[1], [0]] }
+  expect updated([a, b], tables, max_tables: 2).table_of == [1, 0]
+
+  papers = [cyan_paper("c", 100), a, cyan_paper("d", 200), b, cyan_paper("e", 101)]
+  expect updated(papers, tables, max_tables: each(1..4)) fails TooFewTables {
+    groups: [[3], [1], [0, 4], [2]],
+  }
+
+  expect updated(papers, tables, max_tables: 4).table_of == [2, 1, 3, 0, 2]
+}
