@@ -92,3 +92,50 @@ test "too few tables counts and lists the kept ones" {
 
   expect updated(papers, tables, max_tables: 4).table_of == [2, 1, 3, 0, 2]
 }
+
+test "a new paper joins the table with its smallest worst error, and then the earliest" {
+  tables = [shipping("c", cyan(56)), shipping("b", cyan(52)), shipping("a", cyan(50))]
+  kept = [cyan_paper("a", 50), cyan_paper("b", 52), cyan_paper("c", 56)]
+  (amount, position) = each((45, 2), (51, 1), (53, 1), (54, 0), (61, 0), (62, 3), (44, 3))
+  expect updated([cyan_paper("new", u8(amount))] + kept, tables).table_of == [position, 2, 1, 0]
+}
+
+test "the worst error decides, and not the mean" {
+  var spiky = cyan(50)
+  spiky.entries[3] = [53, 0, 0, 0]
+  papers = [cyan_paper("a", 50), cyan_paper("b", 52), cyan_paper("new", 50)]
+  expect updated(papers, [shipping("a", spiky), shipping("b", cyan(52))]).table_of == [0, 1, 1]
+}
+
+test "a new paper passes over a nearer table that fails a check" {
+  papers = [cyan_paper("a", 51), cyan_paper("b", 46), cyan_paper("new", 50, ink_limit: 50)]
+  expect updated(papers, [shipping("a", cyan(51)), shipping("b", cyan(46))]).table_of == [0, 1, 1]
+}
+
+test "no paper joins a freed table, or one whose paper is over its tolerance" {
+  tables = [shipping("gone", cyan(51)), shipping("a", cyan(51))]
+  chosen = updated([cyan_paper("a", 57), cyan_paper("new", 50)], tables)
+  expect chosen.table_of == [0, 1] and chosen.tables == [cyan(51), cyan(50)]
+}
+
+test "a kept paper stays where it is, and a redone one chooses again" {
+  tables = [shipping("a b", cyan(50)), shipping("c", cyan(54))]
+  papers = [cyan_paper("a", 50), cyan_paper("b", 54), cyan_paper("c", 54)]
+  expect updated(papers, tables).table_of == [0, 0, 1]
+  expect updated(papers, tables, redo: ["b"]).table_of == [0, 1, 1]
+  expect updated(papers, tables, redo: ["a"]).table_of == [0, 0, 1]
+}
+
+test "a new paper's pure black can get darker, but not lighter than it wants" {
+  shipped = flat([0, 0, 0, 250])
+  (inks, ink_limit, position): (Inks, InkLimit, Int) = each(
+    ([0, 0, 0, 249], 1020, 0),
+    ([0, 0, 0, 250], 1020, 0),
+    ([0, 0, 0, 251], 1020, 1),
+    ([0, 0, 0, 255], 250, 0),   // Its own limit has lightened what it wants.
+    ([1, 0, 0, 251], 1020, 0),  // It has no pure black.
+  )
+
+  papers = [paper_of(shipped, name: "a"), paper_of(flat(inks), ink_limit, 9, "new")]
+  expect updated(papers, [shipping("a", shipped)]).table_of == [0, position]
+}

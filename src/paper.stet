@@ -74,6 +74,10 @@ pub fn Paper.errors_in(self, reduced: ColorTable) -> List<u8> {
   parallel.filled_by(@sample_count(), node => u8(@sample(node).error_in(reduced)))
 }
 
+pub fn Paper.worst_error_in(self, reduced: ColorTable) -> u8 {
+  @errors_in(reduced).max() else panic("every source has entries")
+}
+
 // The rules for white, grays and the ink limit, as they apply to a table's entries.
 pub spec fn Paper.is_protected_by(self, reduced: ColorTable) -> Bool {
   reduced.grays_around(255) == (no_ink, no_ink)
