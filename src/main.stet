@@ -11,6 +11,7 @@ import ./paper { Paper }
 import ./placement { LineCount }
 import ./plan { Printer, TableCount, TooFewTables }
 import ./report
+import ./shipped { Shipped, Update }
 
 // Refits dense color tables for a smaller printer. FOLDER holds papers.csv and the tables it names.
 data Options {
@@ -19,20 +20,24 @@ data Options {
   tables: TableCount,  // how many tables it can hold
   out: cli.File,       // where to write the reduced tables
   top: Size = 5,       // how many shifted colors to list for each paper
-}
+  keep: cli.File?,     // an earlier output, whose papers keep their tables
+  redo: List<Text>,    // a paper in that output to treat as new
+} where keep is not none or redo.is_empty(), "--redo needs --keep"
 
 Options is cli.Cli {
   folder as "FOLDER",
   lines as "--lines N",
   tables as "--tables N",
   out as "-o --out FILE",
-  top as "--top N"
+  top as "--top N",
+  keep as "--keep FILE",
+  redo as "--redo PAPER"
 }
 
 const list_name = "papers.csv"
 
-// Files are only read by `read_input`, and only written by `deliver`.
-claim never uses files except [read_input, deliver]
+// Files are only read by `read_input` and `read_shipped`, and only written by `deliver`.
+claim never uses files except [read_input, read_shipped, deliver]
 
 // The plan is for the printer that the command line describes.
 claim before plan.make(_, printer, _) {
@@ -84,6 +89,38 @@ fn read_papers(folder: Path, out: Path) -> List<Paper> {
   })
 }
 
+// Reads the earlier output, unless the new one would replace it.
+fn read_shipped(file: cli.File, out: Path) -> Shipped {
+  claim never uses files except [io.is_same_file, io.read_text]
+  claim before io.read_text(path, _) { last io.is_same_file(path, out) returned false }
+
+  path = file.path()
+  if io.is_same_file(path, out) { fail invalid("{file}", "the output would replace it") }
+  text = io.read_text(path)
+  output.decode(text) catch e { fail invalid("{file}", "{e}") }
+}
+
+fn read_update(options: Options, papers: [Paper], out: Path) -> Update? {
+  file = try options.keep
+  earlier = read_shipped(file, out)
+  lines = earlier.grid.levels.size
+  if lines != options.lines {
+    fail invalid("{file}", "its grid has {lines} lines, but --lines is {options.lines}")
+  }
+
+  for name in options.redo {
+    if not earlier.has(name) {
+      fail error.other("--redo {name}: that paper isn't in {file}")
+    }
+
+    if not papers.any(paper => paper.name == name) {
+      fail error.other("--redo {name}: that paper isn't in papers.csv")
+    }
+  }
+
+  Update { shipped: earlier, redo: options.redo }
+}
+
 // Prints the report before the new tables replace the last output, so that a run which fails to
 // print it has changed nothing.
 fn deliver(out: Path, tables: Str, description: Str) {
@@ -124,8 +161,9 @@ fn main() -> u8 {
   options = cli.read<Options>("refit") catch e { return cli.report(e) }
   out = options.out.path()
   papers = read_papers(options.folder.path(), out) catch e { return io.report(2, "refit: {e}") }
+  update = read_update(options, papers, out) catch e { return io.report(2, "refit: {e}") }
   printer = Printer { lines: options.lines, max_tables: options.tables }
-  chosen = plan.make(papers, printer) catch e {
+  chosen = plan.make(papers, printer, update) catch e {
     return match e {
       TooFewTables(needed) => refuse_printer(papers, printer, needed.groups)
       CantKeep(refused) => refuse_to_keep(papers, refused.misfits)
@@ -135,7 +173,7 @@ fn main() -> u8 {
   deliver(
     out,
     output.encode(papers, chosen),
-    report.describe(papers, chosen, options.top),
+    report.describe(papers, chosen, options.top, update),
   ) catch e {
     return io.report(3, "refit: {e}")
   }

@@ -260,3 +260,88 @@ test "a printer needs at least two lines and one table" with scenarios {
 test "whatever fails, the output is the old one or the new one" with scenarios {
   with_papers("plain,plain.csv,400,0", () => check_all_or_nothing(command))
 }
+
+// It's `plain` under a limit of 400, apart from a little more cyan in blue.
+const shipped_plain = `{"grid":[0,255],"tables":[{"papers":["plain","gone"],"entries":[[0,0,0,255],`
+  + `[203,197,0,0],[200,0,200,0],[200,0,0,0],[0,200,200,0],[0,200,0,0],[0,0,200,0],[0,0,0,0]]}]}`
+  + "\n"
+
+const keeping_command = "{command} --keep old.json"
+
+test "a kept table is written as it was, unless its paper is redone" with scenarios {
+  with_papers("plain,plain.csv,400,3", () => {
+    write_file("old.json", shipped_plain)
+    expect run_command(keeping_command).exit_code == 0
+    expect read_file("out.json") == shipped_plain.replace(`,"gone"`, "")
+    expect run_command("{keeping_command} --redo plain --redo plain").exit_code == 0
+    expect read_file("out.json")
+      == shipped_plain.replace(`,"gone"`, "").replace("203,197", "200,200")
+    expect read_file("old.json") == shipped_plain
+  })
+}
+
+test "each kept paper that's refused is named, with a check and a remedy" with scenarios {
+  with_papers("gone,plain.csv,400,2\nplain,plain.csv,399,9", () => {
+    write_file("old.json", shipped_plain)
+    expect_refusal(
+      keeping_command,
+      2,
+      "gone can't keep its table: it's outside the paper's tolerance. Try --redo gone\nrefit: "
+        + "plain can't keep its table: it has an entry over the paper's ink limit. Try --redo plain",
+    )
+  })
+}
+
+test "an edited table can't ink white or tint a gray" with scenarios {
+  (entry, edited, failure) = each(
+    ("[0,0,0,0]", "[0,0,0,1]", "it prints white with ink"),
+    ("[0,0,0,255]", "[0,1,0,255]", "it prints a black-only gray with colored ink"),
+  )
+
+  with_papers("plain,plain.csv,400,9", () => {
+    write_file("old.json", shipped_plain.replace(entry, edited))
+    expect_refusal(keeping_command, 2, "plain can't keep its table: {failure}. Try --redo plain")
+  })
+}
+
+test "a file that can't be kept is named, with the reason" with scenarios {
+  with_papers("plain,plain.csv,400,3", () => {
+    expect_refusal(keeping_command, 2, `"old.json": no such file or folder`)
+    for (part, edited, reason) in [
+      ("[0,255]", "[0,254]", "the grid doesn't rise from 0 to 255"),
+      ("[203,197,0,0],", "", "table 1 needs 8 entries, and has 7"),
+      ("203", "256", `"tables[0].entries[1][0]": must be 0 to 255`),
+      ("gone", "plain", "the paper plain is named twice"),
+    ] {
+      write_file("old.json", shipped_plain.replace(part, edited))
+      expect_refusal(keeping_command, 2, "\"old.json\": {reason}")
+    }
+
+    expect_refusal("{command} --keep ./out.json", 2, `"./out.json": the output would replace it`)
+  })
+}
+
+test "the options have to agree with the kept file" with scenarios {
+  with_papers("plain,plain.csv,400,3\nnew,plain.csv,400,3", () => {
+    write_file("old.json", shipped_plain)
+    expect_refusal(
+      "in --lines 3 --tables 2 -o out.json --keep old.json",
+      2,
+      `"old.json": its grid has 2 lines, but --lines is 3`,
+    )
+    expect_refusal("{keeping_command} --redo new", 2, "--redo new: that paper isn't in old.json")
+    expect_refusal(
+      "{keeping_command} --redo gone",
+      2,
+      "--redo gone: that paper isn't in papers.csv",
+    )
+    expect_refusal("{command} --redo plain", 2, "--redo needs --keep (see --help)")
+  })
+}
+
+test "whatever fails in an update, the output is the old one or the new one" with scenarios {
+  with_papers("plain,plain.csv,400,3", () => {
+    write_file("old.json", shipped_plain)
+    check_all_or_nothing(keeping_command)
+  })
+}

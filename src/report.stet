@@ -1,14 +1,17 @@
 // Tells the user what was chosen, and which colors shift most.
+import printf
 import unicode
 import ./color_table { ColorTable }
 import ./grid { white }
 import ./grouping { Group }
-import ./inks { Inks, no_ink, total }
+import ./inks { Inks, difference, no_ink, total }
 import ./paper { Paper }
 import ./plan { Plan }
+import ./shipped { Update }
 
 // `top` is the most colors to list for each paper.
-pub fn describe(papers: [Paper], plan: Plan, top: Size) -> Text uses nothing {
+pub fn describe(papers: [Paper], plan: Plan, top: Size, update: Update? = none) -> Text
+    uses nothing {
   var summary: List<List<Text>> = [
     ["paper", "table", "ink limit", "entries cut", "tolerance", "worst", "mean"],
   ]
@@ -21,7 +24,9 @@ pub fn describe(papers: [Paper], plan: Plan, top: Size) -> Text uses nothing {
   }
 
   levels = plan.grid.levels.map(level => "{level}").join(" ")
-  var text = "Grid lines: {levels}\n\n"
+  var text = "Grid lines: {levels}\n"
+  if update is some(asked) { text.add(describe_update(papers, plan, asked)) }
+  text.add("\n")
   text.add(unicode.format_table(summary, [:left, :right, :right, :right, :right, :right, :right]))
   if shifts.size > 1 {
     text.add("\nColors that shift most:\n")
@@ -29,6 +34,44 @@ pub fn describe(papers: [Paper], plan: Plan, top: Size) -> Text uses nothing {
   }
 
   text
+}
+
+fn describe_update(papers: [Paper], plan: Plan, update: Update) -> Text {
+  var kept = List<Text>(), redone = List<Text>()
+  for at, paper in papers {
+    earlier = update.shipped.tables.first_where(each => each.papers.has(paper.name)) else continue
+    if update.keeps(paper.name) {
+      kept.push(paper.name)
+    } else {
+      distance = moved(paper, earlier.reduced, plan.tables[plan.table_of[at]])
+      redone.push("{paper.name} (moved {distance})")
+    }
+  }
+
+  dropped = update.shipped.tables
+    .flat_map(each => each.papers)
+    .filter(name => not papers.any(paper => paper.name == name))
+  list_line("Kept", kept) + list_line("Redone", redone) + list_line("Dropped", dropped)
+}
+
+// A name could have a line break or an escape in it.
+fn list_line(label: Str, items: [Text]) -> Text {
+  if items.is_empty() {
+    ""
+  } else {
+    "{label}: {printf.replace_control_chars(items.join(", "))}\n"
+  }
+}
+
+// Returns the largest difference in what the two tables print, at the paper's source entries.
+fn moved(paper: Paper, before: ColorTable, after: ColorTable) -> Int {
+  var most = 0
+  for node in 0..paper.sample_count() {
+    color = paper.source.grid.color(node)
+    most = max(most, difference(before.lookup(color), after.lookup(color)))
+  }
+
+  most
 }
 
 // Names the papers in each group, as in "gloss + satin, matte".

@@ -1,4 +1,5 @@
 import ./helpers { grid_with, paper_of }
+import ./shipped { Shipped, ShippedTable }
 
 test "the largest errors are those that a sort would find" (errors: List<u8>, count: u8) {
   shifted = List.filled_by(errors.size, at => at).filter(at => errors[at] > 0)
@@ -31,4 +32,35 @@ test "each paper is measured against its own table" {
     bumpy      9  0,0,128    9,0,0,0      0,0,0,0
 
     """
+}
+
+test "an update lists who was kept, redone and dropped" {
+  grid = grid_with([100])
+  blank = ColorTable.filled_by(grid, _ => no_ink)
+  var spot = blank
+  spot.entries[13] = [0, 24, 0, 7]
+
+  // Matte's source has no entry at the spot, and its nearest is halfway there.
+  halfway = ColorTable.filled_by(grid_with([50]), _ => [9, 9, 9, 9])
+  papers = ["gloss", "matte", "new", "satin", "card"].map(name => paper_of(halfway, name: name))
+  tables = [
+    ShippedTable { papers: ["satin", "plain", "card", "gloss"], reduced: blank },
+    ShippedTable { papers: ["bond\n", "matte"], reduced: spot },
+  ]
+
+  update = Update { shipped: Shipped { grid, tables: copy tables[..] }, redo: ["card", "matte"] }
+  text = describe(papers, Plan { grid, tables: [blank], table_of: [0, 0, 0, 0, 0] }, 0, update)
+  expect text.cut_text("\n\npaper ").0 == """
+    Grid lines: 0 100 255
+    Kept: gloss, satin
+    Redone: matte (moved 12), card (moved 0)
+    Dropped: plain, bond\u{FFFD}
+    """
+}
+
+test "a line that would name no paper is left out" {
+  blank = ColorTable.filled_by(grid_with([]), _ => no_ink)
+  (papers, plan) = ([paper_of(blank)], Plan { grid: blank.grid, tables: [blank], table_of: [0] })
+  update = Update { shipped: Shipped { grid: blank.grid, tables: [] }, redo: [] }
+  expect describe(papers, plan, 5, update) == describe(papers, plan, 5)
 }
