@@ -13,6 +13,9 @@ BLACK, WHITE, NO_INK = (0, 0, 0), (255, 255, 255), [0, 0, 0, 0]
 # `source` maps each color that has an entry to its four inks.
 Paper = namedtuple("Paper", "name limit tolerance source")
 
+# What a run with --keep has to give: the grid, the first tables and the lines under "Grid lines".
+Update = namedtuple("Update", "grid tables changes")
+
 
 def printed(grid, entries, color):
     """Walks across the color's cell, as README.md says that the printer does."""
@@ -76,19 +79,19 @@ def read_papers(folder):
     ]
 
 
-def run(folder, lines, tables, top):
+def run(folder, lines, tables, top, *more):
     """Returns the finished process, and what's then in the output file, which had "earlier"."""
     with open("out.json", "w") as file:
         file.write("earlier")
-    options = ["--lines", lines, "--tables", tables, "--top", top, "-o", "out.json"]
+    options = ["--lines", lines, "--tables", tables, "--top", top, "-o", "out.json", *more]
     command = [os.environ["PROGRAM"], folder, *map(str, options)]
     process = subprocess.run(command, capture_output=True, text=True, timeout=120)
     with open("out.json") as file:
         return process, file.read()
 
 
-def check_table(grid, entries, group):
-    """Checks the rules for white, black, grays and the ink limit."""
+def check_table(grid, entries, group, is_kept):
+    """Checks the rules for white, grays and the ink limit, and for black if it was just fitted."""
     limit = min(paper.limit for paper in group)
     assert len(entries) == len(grid) ** 3
     for entry in entries:
@@ -96,7 +99,7 @@ def check_table(grid, entries, group):
         assert sum(entry) <= limit, (entry, limit)
 
     assert printed(grid, entries, WHITE) == NO_INK
-    if pure_blacks(group):
+    if pure_blacks(group) and not is_kept:
         assert printed(grid, entries, BLACK) == [0, 0, 0, min(max(pure_blacks(group)), limit)]
     for level in set().union(*map(black_only_grays, group)):
         assert is_black_only(printed(grid, entries, [level] * 3)), level
@@ -126,24 +129,29 @@ def check_summary(row, paper, number, shifts):
     assert row[7:] == notes + ["white", "cleared"] * (paper.source[WHITE] != NO_INK), row
 
 
-def check(papers, lines, max_tables, top, process, written):
+def check(papers, lines, max_tables, top, process, written, update=None):
     """Checks the file, the report and the warnings of a run. Returns the groups of papers."""
     assert process.returncode == 0, process.stderr
     output = json.loads(written)
     grid, tables = output["grid"], output["tables"]
     assert len(grid) == lines and grid == sorted(set(grid)) and (grid[0], grid[-1]) == (0, 255)
     known = set().union(*map(levels_of, papers))
-    assert known >= set(grid) if len(known) >= lines else known <= set(grid)
+    if update:
+        assert grid == update.grid and tables[: len(update.tables)] == update.tables
+    else:
+        assert known >= set(grid) if len(known) >= lines else known <= set(grid)
 
     assert len(tables) <= max_tables
     names = [name for table in tables for name in table["papers"]]
     assert sorted(names) == sorted(paper.name for paper in papers)
     groups = [[paper for paper in papers if paper.name in table["papers"]] for table in tables]
-    for table, group in zip(tables, groups):
-        check_table(grid, table["entries"], group)
+    for at, (table, group) in enumerate(zip(tables, groups)):
+        assert table["papers"] == [paper.name for paper in group]
+        check_table(grid, table["entries"], group, is_kept=update and at < len(update.tables))
 
     heading, summary, *rest = process.stdout.split("\n\n")
-    assert heading == "Grid lines: " + " ".join(map(str, grid))
+    changes = update.changes if update else []
+    assert heading.split("\n") == ["Grid lines: " + " ".join(map(str, grid)), *changes]
     rows = [line.split() for line in summary.splitlines()[1:]]
     assert len(rows) == len(papers)
     listed, warnings = [], []

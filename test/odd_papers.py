@@ -105,13 +105,18 @@ def try_seed(seed, seen):
     seen["a paper is over its tolerance"] += process.stderr != ""
 
 
-seen = Counter()
-for seed in range(int(sys.argv[1]) if len(sys.argv) > 1 else 150):
-    try:
-        try_seed(seed, seen)
-    except Exception:
-        print(f"failed with seed {seed}", file=sys.stderr)
-        raise
+def try_seeds(try_one, default_count):
+    seen = Counter()
+    for seed in range(int(sys.argv[1]) if len(sys.argv) > 1 else default_count):
+        try:
+            try_one(seed, seen)
+        except Exception:
+            print(f"failed with seed {seed}", file=sys.stderr)
+            raise
 
-# Without this, a change to the generator or to the grouping could leave a case untried.
-assert min(seen.values()) >= 10, seen
+    # Without this, a change to the generator or to the grouping could leave a case untried.
+    assert min(seen.values()) >= 10, seen
+
+
+if __name__ == "__main__":
+    try_seeds(try_seed, 150)
