@@ -20,6 +20,10 @@ pub fn first_failed(paper: Paper, reduced: ColorTable) -> Check? {
 
   if reduced.lookup(white) != no_ink { return :white }
   for level in 0..256 {
+    invariant every done: u8 {
+      if done < level { paper.keeps_gray_with(reduced, done) }
+    }
+
     is_pure = paper.source.has_black_only_gray(u8(level))
     if is_pure and not is_black_only(reduced.lookup(gray(u8(level)))) { return :grays }
   }

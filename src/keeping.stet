@@ -1,9 +1,9 @@
 // Decides which shipped tables stay, and which papers use them.
 import ./checks { Check }
-import ./color_table { ColorTable }
+import ./color_table { ColorTable, entries_print_exactly }
 import ./grid { gray }
 import ./grouping { Group }
-import ./inks { black, is_black_only }
+import ./inks { black }
 import ./paper { Paper }
 import ./shipped { Update }
 
@@ -13,9 +13,60 @@ pub data KeptTable { reduced: ColorTable, group: Group }
 pub data CantKeep { misfits: List<Misfit> }
 pub data Misfit { paper: Int, check: Check }
 
+// It's safe for each of its papers, and those that share it are within their tolerances.
+pub spec fn KeptTable.suits(self, papers: [Paper]) -> Bool {
+  every at in @group {
+    0 <= at < papers.size
+      and papers[at].prints_safely_with(@reduced)
+      and every other in @group { other == at or papers[at].is_within_tolerance(@reduced) }
+  }
+}
+
+// Each of these tables has a kept paper, and each kept paper is with the table that it shipped
+// with.
+pub spec fn are_as_shipped(kept: [KeptTable], papers: [Paper], update: Update) -> Bool {
+  (every each in kept {
+    each.reduced.grid == update.shipped.grid
+      and any at, paper in papers { each.group.has(at) and update.keeps(paper.name) }
+  })
+    and every at, paper in papers, earlier in update.shipped.tables {
+      if earlier.papers.has(paper.name) and not update.redo.has(paper.name) {
+        any each in kept { each.group.has(at) and each.reduced == earlier.reduced }
+      }
+    }
+}
+
+spec fn is_misfit(paper: Paper, update: Update) -> Bool {
+  not update.redo.has(paper.name) and any earlier in update.shipped.tables {
+    earlier.papers.has(paper.name) and not passes(paper, earlier.reduced)
+  }
+}
+
+spec fn passes(paper: Paper, reduced: ColorTable) -> Bool {
+  paper.prints_safely_with(reduced) and paper.is_within_tolerance(reduced)
+}
+
 // Returns the tables that have a kept paper, in the order that they were shipped in. Their
 // groups include the new papers that join them.
 pub fn kept_tables(papers: [Paper], update: Update) -> List<KeptTable> {
+  claim if succeeds { are_as_shipped(result, papers, update) }
+  claim if succeeds {
+    every each in result { each.suits(papers) }
+  }
+
+  claim if succeeds {
+    every each in result, at in each.group {
+      update.keeps(papers[at].name) or papers[at].is_black_enough_with(each.reduced)
+    }
+  }
+
+  // It only refuses a paper that's kept, and whose table really fails a check.
+  claim if fails CantKeep { misfits } {
+    misfits.size > 0 and every misfit in misfits {
+      0 <= misfit.paper < papers.size and is_misfit(papers[misfit.paper], update)
+    }
+  }
+
   kept = still_used(papers, update)
   misfits = kept.flat_map(each => each.misfits(papers))
   if not misfits.is_empty() {
@@ -26,6 +77,15 @@ pub fn kept_tables(papers: [Paper], update: Update) -> List<KeptTable> {
 }
 
 fn still_used(papers: [Paper], update: Update) -> List<KeptTable> {
+  claim are_as_shipped(result, papers, update)
+  claim every each in result, at in each.group {
+    0 <= at < papers.size
+      and update.keeps(papers[at].name)
+      and any earlier in update.shipped.tables {
+        earlier.papers.has(papers[at].name) and earlier.reduced == each.reduced
+      }
+  }
+
   staying = List.filled_by(papers.size, at => at).filter(at => update.keeps(papers[at].name))
   update.shipped.tables.filter_map(each => {
     group = staying.filter(at => each.papers.has(papers[at].name))
@@ -34,6 +94,13 @@ fn still_used(papers: [Paper], update: Update) -> List<KeptTable> {
 }
 
 fn KeptTable.misfits(self, papers: [Paper]) -> List<Misfit> {
+  claim if result.is_empty() { @suits(papers) }
+  claim every misfit in result {
+    @group.has(misfit.paper)
+      and 0 <= misfit.paper < papers.size
+      and not passes(papers[misfit.paper], @reduced)
+  }
+
   @group.filter_map(paper => {
     check = try checks.first_failed(papers[paper], @reduced)
 
@@ -43,26 +110,76 @@ fn KeptTable.misfits(self, papers: [Paper]) -> List<Misfit> {
 }
 
 fn with_new_papers(papers: [Paper], update: Update, kept: [KeptTable]) -> List<KeptTable> {
+  proved require every each in kept { each.suits(papers) }
+  claim result.size == kept.size
+  claim every position, each in result {
+    each.reduced == kept[position].reduced
+      and each.suits(papers)
+      and (every at in kept[position].group { each.group.has(at) })
+      and every at in each.group {
+        kept[position].group.has(at) or papers[at].is_black_enough_with(each.reduced)
+      }
+  }
+
   // A paper that's over its tolerance has to stay alone.
   open = List.filled_by(kept.size, position => position).filter(position => {
     kept[position].group.all(at => papers[at].tolerates(kept[position].reduced))
   })
 
-  choices: List<Int?> = papers.map(paper => {
-    if update.keeps(paper.name) { return none }
-    open
-      .filter(position => can_join(paper, kept[position].reduced))
-      .min_by(position => paper.worst_error_in(kept[position].reduced))
+  choices = papers.map(paper => {
+    if update.keeps(paper.name) { none } else { best_table(paper, kept, open) }
   })
 
-  everyone = List.filled_by(papers.size, at => at)
+  prove every position in open {
+    0 <= position < kept.size and every at in kept[position].group {
+      papers[at].is_within_tolerance(kept[position].reduced)
+    }
+  }
+
+  prove every at, choice in choices {
+    if choice is some(position) {
+      open.has(position) and may_join(papers[at], kept[position].reduced)
+    }
+  }
+
   List.filled_by(kept.size, position => KeptTable {
     ..kept[position],
-    group: everyone.filter(at => kept[position].group.has(at) or choices[at] == position),
+    group: joined(kept[position].group, choices, position),
   })
 }
 
+// Returns the group and the papers that chose its table, in order.
+fn joined(group: Group, choices: [Int?], position: Int) -> Group {
+  claim every at in result {
+    0 <= at < choices.size and (group.has(at) or choices[at] == position)
+  }
+
+  claim every at in group {
+    if 0 <= at < choices.size { result.has(at) }
+  }
+
+  List.filled_by(choices.size, at => at).filter(at => group.has(at) or choices[at] == position)
+}
+
+// Of equally good tables, it returns the earliest.
+fn best_table(paper: Paper, kept: [KeptTable], open: [Int]) -> Int? {
+  claim if result is some(position) {
+    0 <= position < kept.size and open.has(position) and may_join(paper, kept[position].reduced)
+  }
+
+  open
+    .filter(position => can_join(paper, kept[position].reduced))
+    .min_by(position => paper.worst_error_in(kept[position].reduced))
+}
+
+spec fn may_join(paper: Paper, reduced: ColorTable) -> Bool {
+  passes(paper, reduced) and paper.is_black_enough_with(reduced)
+}
+
 fn can_join(paper: Paper, reduced: ColorTable) -> Bool {
+  claim result == may_join(paper, reduced)
+
+  proof entries_print_exactly(paper.source, 0, 0, 0)
   is_lighter = reduced.lookup(gray(0))[black] < paper.wanted(gray(0))[black]
   if paper.source.has_black_only_gray(0) and is_lighter { return false }
   checks.first_failed(paper, reduced) is none

@@ -46,6 +46,24 @@ claim before plan.make(_, printer, _) {
   }
 }
 
+// It keeps tables just when --keep is given. They're the ones that were read from that file, and
+// the papers to redo are the ones that --redo names.
+claim before plan.make(_, _, update) {
+  any cli.read<Options>(_, _, _, _, _) returned options {
+    match update {
+      none => options.keep is none
+      some(asked) => asked.redo == options.redo and any read_shipped(file, _) returned earlier {
+        identical(options.keep, some(file)) and identical(earlier, asked.shipped)
+      }
+    }
+  }
+}
+
+// The kept file isn't the one that's written.
+claim before deliver(out, _, _) {
+  every read_shipped(_, kept_apart) returned _ { kept_apart == out }
+}
+
 // What's written is the plan that was made, for the papers that were read.
 claim before deliver(out, tables, _) {
   any read_papers(_, kept_apart) returned papers {
@@ -93,6 +111,14 @@ fn read_papers(folder: Path, out: Path) -> List<Paper> {
 fn read_shipped(file: cli.File, out: Path) -> Shipped {
   claim never uses files except [io.is_same_file, io.read_text]
   claim before io.read_text(path, _) { last io.is_same_file(path, out) returned false }
+
+  claim if succeeds {
+    any io.read_text(read, _) returned text {
+      read == file.path() and any output.decode(decoded) returned earlier {
+        decoded == text and identical(earlier, result)
+      }
+    }
+  }
 
   path = file.path()
   if io.is_same_file(path, out) { fail invalid("{file}", "the output would replace it") }

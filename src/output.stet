@@ -75,15 +75,42 @@ pub Problem is Shown {
   }
 }
 
+// These are the file's grid, names and entries.
+spec fn Output.holds(self, earlier: Shipped) -> Bool {
+  @grid.size == earlier.grid.levels.size
+    and (every line, level in earlier.grid.levels { @grid[line] == level })
+    and @tables.size == earlier.tables.size
+    and every position, stored in @tables { stored.holds(earlier.tables[position]) }
+}
+
+spec fn StoredTable.holds(self, earlier: ShippedTable) -> Bool {
+  @papers == earlier.papers
+    and @entries.size == earlier.reduced.entries.size
+    and every node, inks in earlier.reduced.entries {
+      @entries[node] == (inks[0], inks[1], inks[2], inks[3])
+    }
+}
+
 // Reads an earlier output, which may have been edited. It's strict, since the printer might read a
 // repeated field the other way, and an unknown one would be lost from the next output.
 pub fn decode(text: Str) -> Shipped uses nothing {
+  claim if succeeds {
+    any json.decode_strict<Output>(source, _, _) returned file {
+      source == text.bytes and file.holds(result)
+    }
+  }
+
   file = json.decode_strict<Output>(text)
   levels = file.grid.map(level => u8.of(level) else fail Problem.bad_grid)
   grid = Grid.new(Levels.of(levels) else fail Problem.bad_grid)
 
   var names = Set<Text>(), tables = List<ShippedTable>()
   for position, stored in file.tables {
+    invariant tables.size == position
+    invariant every done, each in tables {
+      each.reduced.grid == grid and file.tables[done].holds(each)
+    }
+
     if stored.entries.size != grid.node_count() {
       fail Problem.wrong_count(position + 1, stored.entries.size, grid.node_count())
     }

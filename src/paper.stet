@@ -1,6 +1,6 @@
 // A paper type, and how far a table strays from what that paper wants.
 import parallel
-import ./color_table { ColorTable }
+import ./color_table { ColorTable, gray_prints_as_stored }
 import ./grid { Color, gray, node_has_lines, white }
 import ./inks { InkLimit, Inks, black, difference, is_black_only, limited, no_ink, total }
 import ./interpolation
@@ -89,11 +89,30 @@ pub spec fn Paper.is_protected_by(self, reduced: ColorTable) -> Bool {
 
 // The same rules, by what the table prints. A trace of color in an entry may round away.
 pub spec fn Paper.prints_safely_with(self, reduced: ColorTable) -> Bool {
-  reduced.lookup(white) == no_ink
-    and every level: u8 {
-      if @source.has_black_only_gray(level) { is_black_only(reduced.lookup(gray(level))) }
-    }
+  opaque
+
+  (every ink in 0..4 { interpolation.printed(reduced, white, ink) == 0 })
+    and (every level: u8 { @keeps_gray_with(reduced, level) })
     and every entry in reduced.entries { total(entry) <= @ink_limit }
+}
+
+pub spec fn Paper.keeps_gray_with(self, reduced: ColorTable, level: u8) -> Bool {
+  if @source.has_black_only_gray(level) {
+    every ink in 0..black { interpolation.printed(reduced, gray(level), ink) == 0 }
+  }
+}
+
+pub proof fn protected_prints_safely(paper: Paper, reduced: ColorTable) {
+  claim if paper.is_protected_by(reduced) { paper.prints_safely_with(reduced) }
+
+  prove every ink in 0..4, level: u8 {
+    (darker, lighter) = reduced.grays_around(level)
+    if darker[ink] == 0 and lighter[ink] == 0 {
+      interpolation.printed(reduced, gray(level), ink) == 0
+    }
+  } by {
+    gray_prints_as_stored(reduced, level, ink)
+  }
 }
 
 // The amount that the source gives the color black, if it uses only black ink for that.
@@ -108,6 +127,14 @@ pub spec fn Paper.keeps_pure_black(self, inks: Inks, group: [Paper]) -> Bool {
   is_black_only(inks)
     and (inks[black] >= amount or any other in group { inks[black] == other.ink_limit })
     and any other in group { other.pure_black() is some(most) and inks[black] <= most }
+}
+
+// The rule for pure black, for a new paper that joins a kept table.
+pub spec fn Paper.is_black_enough_with(self, reduced: ColorTable) -> Bool {
+  opaque
+
+  amount = @pure_black() else return true
+  interpolation.printed(reduced, gray(0), black) >= min(amount, @ink_limit)
 }
 
 // The rule for tolerances, which covers every source entry.

@@ -5,8 +5,8 @@ import ./fit
 import ./grid { Color, Grid, gray, white }
 import ./grouping { Group }
 import ./inks { black, is_black_only, no_ink, total }
-import ./keeping { KeptTable }
-import ./paper { Paper }
+import ./keeping { CantKeep, KeptTable }
+import ./paper { Paper, protected_prints_safely }
 import ./placement { LineCount }
 import ./shipped { Update }
 
@@ -35,6 +35,16 @@ pub fn make(papers: [Paper], printer: Printer, update: Update? = none) -> Plan u
       and every reduced in result.tables { reduced.grid == result.grid }
       and result.table_of.size == papers.size
       and every position in result.table_of { 0 <= position < result.tables.size }
+  }
+
+  // A kept paper has the very table that it shipped with, and so it prints every color as it did.
+  claim if succeeds and update is some(asked) {
+    result.grid == asked.shipped.grid
+      and every at, paper in papers, earlier in asked.shipped.tables {
+        if earlier.papers.has(paper.name) and not asked.redo.has(paper.name) {
+          result.tables[result.table_of[at]] == earlier.reduced
+        }
+      }
   }
 
   // White uses no ink. Here and below, `lookup` always returns, as its own claims say.
@@ -74,6 +84,16 @@ pub fn make(papers: [Paper], printer: Printer, update: Update? = none) -> Plan u
     }
   }
 
+  // In a kept table, a new paper's pure black is no lighter than it wants.
+  claim if succeeds and update is some(asked) {
+    every at, paper in papers {
+      position = result.table_of[at]
+      if result.keeps_table(position, papers, update) and not asked.keeps(paper.name) {
+        paper.is_black_enough_with(result.tables[position])
+      }
+    }
+  }
+
   // Every entry is within the ink limit of each paper that uses it.
   claim if succeeds {
     every at, paper in papers {
@@ -107,7 +127,23 @@ pub fn make(papers: [Paper], printer: Printer, update: Update? = none) -> Plan u
   groups = choose_groups(grid, papers, kept.map(each => each.group), printer.max_tables)
   tables = kept.map(each => each.reduced) + tables_for(grid, papers, groups[kept.size..])
   table_of = positions(groups, papers.size)
-  prove every at in 0..papers.size { papers[at].is_protected_by(tables[table_of[at]]) }
+  prove every position, group in groups, at in group {
+    0 <= at < papers.size and table_of[at] == position
+  }
+
+  prove every position, each in kept {
+    groups[position] == each.group and tables[position] == each.reduced
+  }
+
+  prove every position in kept.size..groups.size {
+    suits(tables[position], papers, groups[position])
+  }
+
+  prove every at in 0..papers.size { papers[at].prints_safely_with(tables[table_of[at]]) } by {
+    protected_prints_safely(papers[at], tables[table_of[at]])
+  }
+
+  prove every at, paper in papers, level: u8 { paper.keeps_gray_with(tables[table_of[at]], level) }
   prove every at, paper in papers, color: Color {
     if tables[table_of[at]].lookup(color) returns printed { total(printed) <= paper.ink_limit + 2 }
   } by {
@@ -120,18 +156,23 @@ pub fn make(papers: [Paper], printer: Printer, update: Update? = none) -> Plan u
     entries_print_exactly(reduced, 0, 0, 0)
   }
 
-  prove every position, group in groups, at in group {
-    0 <= at < papers.size and table_of[at] == position
-  }
-
   prove every at, paper in papers {
-    paper.keeps_pure_black(
-      tables[table_of[at]].entry(0, 0, 0),
-      groups[table_of[at]].map(other => papers[other]),
-    )
+    table_of[at] < kept.size
+      or paper.keeps_pure_black(
+        tables[table_of[at]].entry(0, 0, 0),
+        groups[table_of[at]].map(other => papers[other]),
+      )
   }
 
-  Plan { grid, tables, table_of }
+  chosen = Plan { grid, tables, table_of }
+  prove every position in 0..kept.size { chosen.keeps_table(position, papers, update) }
+  prove if update is some(asked) {
+    every at, paper in papers {
+      if asked.keeps(paper.name) { chosen.table_of[at] < kept.size }
+    }
+  }
+
+  chosen
 }
 
 // True if a kept paper uses the table at this position.
@@ -142,12 +183,21 @@ spec fn Plan.keeps_table(self, position: Int, papers: [Paper], update: Update?) 
 
 // If the papers are said to fit in some number of tables, then a printer with the same lines is
 // refused just when it holds fewer than that.
-pub proof fn names_the_fewest_tables(papers: [Paper], refused: Printer, other: Printer) {
+pub proof fn names_the_fewest_tables(
+  papers: [Paper],
+  refused: Printer,
+  other: Printer,
+  update: Update?,
+) {
   require other.lines == refused.lines
+  require if update is some(asked) { asked.shipped.grid.levels.size == refused.lines }
 
-  claim if make(papers, refused) fails TooFewTables { groups } {
-    (if make(papers, other) returns _ { other.max_tables >= groups.size })
-      and if make(papers, other) fails TooFewTables { .. } { other.max_tables < groups.size }
+  claim if make(papers, refused, update) fails TooFewTables { groups } {
+    (if make(papers, other, update) returns _ { other.max_tables >= groups.size })
+      and if make(papers, other, update) fails TooFewTables { .. } {
+        other.max_tables < groups.size
+      }
+      and if make(papers, other, update) fails CantKeep { .. } { false }
   }
 }
 
@@ -206,7 +256,9 @@ fn choose_groups(
   kept: [Group],
   max_tables: TableCount,
 ) -> List<Group> {
-  claim if succeeds { result.size <= max_tables }
+  claim if succeeds {
+    kept.size <= result.size <= max_tables and result[..kept.size] == kept
+  }
 
   if split(grid, papers, kept, max_tables) is some(groups) { return groups }
 
@@ -224,7 +276,9 @@ fn choose_groups(
 
 // The search starts afresh, so that its answer doesn't depend on which numbers were tried before.
 fn split(grid: Grid, papers: [Paper], kept: [Group], allowed: Int) -> List<Group>? {
-  claim if result is some(groups) { groups.size <= allowed }
+  claim if result is some(groups) {
+    kept.size <= groups.size <= allowed and groups[..kept.size] == kept
+  }
 
   if allowed < kept.size { return none }
   waiting = List.filled_by(papers.size, at => at).filter(at => not kept.any(group => group.has(at)))

@@ -100,3 +100,16 @@ pub proof fn entries_print_exactly(stored: ColorTable, red: Int, green: Int, blu
     interpolation.printed(stored, color, ink) == stored.entry(red, green, blue)[ink]
   }
 }
+
+// A gray has none of an ink that isn't in the gray entries around it.
+pub proof fn gray_prints_as_stored(stored: ColorTable, level: u8, ink: Int) {
+  require 0 <= ink < 4
+  claim {
+    (darker, lighter) = stored.grays_around(level)
+    if darker[ink] == 0 and lighter[ink] == 0 {
+      interpolation.printed(stored, gray(level), ink) == 0
+    }
+  }
+
+  blend_is_tetrahedral(stored, gray(level), ink)
+}
