@@ -11,3 +11,8 @@ PYTHONPATH=$sample python3 -B -c \
   "import make_papers as m; m.write_papers('$work/papers', 256, m.PAPERS[:2])"
 "$PROGRAM" "$work/papers" --lines 17 --tables 1 -o "$work/tables.json"
 grep -q '"papers":\["gloss","satin"\]' "$work/tables.json"
+
+# Satin is redone, and joins the table that gloss keeps.
+"$PROGRAM" "$work/papers" --lines 17 --tables 1 --keep "$work/tables.json" --redo satin \
+  -o "$work/again.json"
+cmp "$work/tables.json" "$work/again.json"

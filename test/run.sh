@@ -44,3 +44,23 @@ code=0
 "$PROGRAM" papers --lines 9 --tables 3 -o /dev/fd/3 3>> kept.json > /dev/full 2> err || code=$?
 test "$code" = 3
 test "$(cat kept.json)" = earlier
+
+# That's README.md's update. Card's limit is lowered, plain is dropped and luster is added.
+sed -i '/^plain,/d; s/^card,card.csv,540/card,card.csv,440/' papers/papers.csv
+echo luster,satin.csv,700,8 >> papers/papers.csv
+code=0
+"$PROGRAM" papers --lines 9 --tables 3 --keep tables.json -o next.json 2> err || code=$?
+test "$code" = 2
+grep -q 'Try --redo card' err
+"$PROGRAM" papers --lines 9 --tables 3 --keep tables.json --redo card -o next.json > report
+grep -q '^Kept: gloss, satin, matte$' report
+grep -q '"papers":\["gloss","satin","luster"\]' next.json
+
+# The kept file can come through a pipe, but the output can't replace it through a link.
+cat next.json | "$PROGRAM" papers --lines 9 --tables 3 --keep /dev/stdin -o again.json > report
+cmp next.json again.json
+ln -s next.json latest
+code=0
+"$PROGRAM" papers --lines 9 --tables 3 --keep latest -o next.json 2> err || code=$?
+test "$code" = 2
+grep -q 'the output would replace it' err
