@@ -54,8 +54,8 @@
 - A paper's file has to be inside the folder, with no `..` in its path and no link that leads out.
   Two papers may name the same file, but not have the same name.
 - A kept table's grays are checked by what they print, so a trace of color that rounds away passes.
-- A kept paper that's refused is named with the first check that it fails, in the order white, grays,
-  limit, tolerance. That refusal comes before one for too few tables.
+- A kept paper that's refused is named with the first check that it fails, in the order white,
+  grays, limit, tolerance. That refusal comes before one for too few tables.
 - A new paper's pure black is compared after its own ink limit is applied. A redone paper is new in
   every way, so it may join the table that it had, if another paper keeps that.
 - Papers are matched to the kept file by their exact names, so a renamed one is dropped and new.

@@ -42,6 +42,50 @@ that's over its tolerance even with a table of its own gets a warning, and is st
 With exit code 1, the message names the fewest tables that it would accept, and their groups, as in
 "They fit in 3: a + e, b + g, c + d + f".
 
+## Updating shipped tables
+
+A plain run refits everything, so adding one paper can move the others' colors. To prevent that,
+pass the output that shipped to `--keep`. Here plain is dropped, card's limit is lowered, and luster
+is added:
+
+    sed -i '/^plain,/d; s/^card,card.csv,540/card,card.csv,440/' tmp/papers/papers.csv
+    echo luster,satin.csv,700,8 >> tmp/papers/papers.csv
+    tmp/main tmp/papers --lines 9 --tables 3 --top 0 --keep tmp/tables.json -o tmp/next.json
+
+That exits with 2, since card's table now has too much ink for it:
+
+    refit: card can't keep its table: it has an entry over the paper's ink limit. Try --redo card
+
+With `--redo card` added, it prints:
+
+    Grid lines: 0 16 40 72 104 135 175 215 255
+    Kept: gloss, satin, matte
+    Redone: card (moved 46)
+    Dropped: plain
+
+    paper   table  ink limit  entries cut  tolerance  worst  mean
+    gloss       1        720            0          8      4  1.65
+    satin       1        700            0          8      5  1.74
+    matte       2        560            0         10      5  1.80
+    card        3        440         1290         10      8  1.13
+    luster      1        700            0          8      5  1.74
+
+"Moved" is the largest difference in one ink between what the paper's old and new tables print, at
+its source entries.
+
+- **A paper that's in both lists is kept,** unless a `--redo` names it. The grid and its table don't
+  change, even in their pure black. The table has to pass four checks for the paper as it is now:
+  white has no ink, its black-only grays stay so, every entry is within its limit, and it's within
+  its tolerance. If a table's only kept paper fails just the last, it gets the usual warning, and no
+  paper joins it.
+- **Any other paper is new.** It joins a kept table that passes those checks for it, and prints its
+  pure black no lighter than it wants. Of several, it takes the one with its smallest worst error,
+  and then the earliest. The papers that are left get new tables, on the kept grid.
+- **Kept tables come first,** in their old order, and count toward `--tables` and "They fit in N". A
+  table with no kept paper is freed, so the later ones move up.
+
+`--lines` has to be the size of the kept grid, and the output can't replace the kept file.
+
 ## Files
 
 The folder has a `papers.csv`. Ink amounts run from 0 to 255, and the limit (on the sum of all four)
@@ -63,19 +107,28 @@ NOTES.md says why, and lists the other choices that were made.
 
 ## What's proved, and what isn't
 
-**Proved** of the tables that are chosen, for any papers (the claims on `make`, in src/plan.stet):
+**Proved** of the tables that are chosen, for any papers and any kept file (the claims on `make`, in
+src/plan.stet):
+- A kept paper has the grid and the entries that it shipped with, so it prints every color as it
+  did.
 - White uses no ink.
 - A gray whose source entry uses only black ink still does, as does any gray between two such
   entries that are neighbors.
-- If a paper uses only black ink for the color black, it's printed with only black ink. The amount
-  is the largest of any such paper that uses the table, cut to the lowest limit of all that use it.
+- If a paper uses only black ink for the color black, it's printed with only black ink. In a table
+  that isn't kept, the amount is the largest of any such paper that uses the table, cut to the
+  lowest limit of all that use it. A new paper in a kept table gets at least the amount that it
+  wants.
 - Every stored entry is four whole numbers, within the ink limit of each paper that uses it. No
   color between the entries is more than 2 over that limit.
 - All the tables have one grid, of `--lines` lines.
 
 Also proved:
-- If the papers are refused and said to fit in N tables, then with the same `--lines` they're refused
-  for every smaller number, and for none from N up (`names_the_fewest_tables`, in src/plan.stet).
+- If the papers are refused and said to fit in N tables, then with the same `--lines`, `--keep` and
+  `--redo` they're refused for every smaller number, and for none from N up
+  (`names_the_fewest_tables`, in src/plan.stet).
+- The shipped grid, names and entries are the ones in the JSON that was read from the kept file.
+- A kept paper is only found unfit for its table if one of the four checks fails (`kept_tables`, in
+  src/keeping.stet).
 - The amounts that the program takes to be printed are those of textbook tetrahedral interpolation,
   with halves rounded up. src/interpolation.stet defines them, apart from the code.
 - What's wanted at a source entry is no ink for white, and otherwise that entry within the paper's
@@ -85,9 +138,11 @@ Also proved:
   it. That's the text which the command hands to `deliver`, the only function that writes files.
 - A file is read only after a check has found that it isn't the output.
 
-**Checked on every run,** before anything is written, since the search for groups isn't proved:
+**Checked on every run,** before anything is written, since the search for groups isn't proved and
+a kept file can hold anything:
 - Each paper that shares a table is within its tolerance at every source entry. The check is proved
   to test exactly that, by the printed and wanted amounts above.
+- A kept table keeps the rules above for white, grays and ink limits, or the run is refused.
 - Each paper has just one table, and there are no more than `--tables`.
 
 The proofs start from the papers as they were read, and end before the file is saved. They're about
@@ -98,6 +153,9 @@ printer interpolates this way.
 **Only tested:**
 - Reading the CSV, the report, the warnings and the exit codes.
 - The words of the refusal, and that the groups which it lists are the ones that N tables get.
+- With `--keep`: refusing bad input, naming every paper that fails and which check, letting a lone
+  paper off its tolerance, which table a new paper joins, the order of the tables, and that keeping
+  an output with nothing changed writes the same file.
 - Which way a colored ink's share is rounded when the limit cuts it.
 - Saving the file, and that a failed run keeps the last output. If the disk fails or the run is
   killed during the save itself, the file is the old one or the new one, and never a part.
@@ -117,11 +175,15 @@ whites and limits that cut a shared table. To try more sets, run this in an empt
 
     PROGRAM=PROJECT/tmp/main PROJECT/test/odd_papers.py 3000
 
+test/updates.py does the same for 150 generated updates, some with an edited file, and compares them
+with a plain model of `--keep` and `--redo`. It takes a count too.
+
 ## Speed
 
 On four cores, with 9 lines, five papers of 33 levels take two or three seconds, nearly all of it to
 search for the grid, and forty take up to half a minute. A refusal takes longer, since it tries each
-number of tables until one works.
+number of tables until one works. An update has no grid to search for, so the one above takes a
+tenth of a second.
 
 Two papers that have all 256 levels take one or two minutes and 800 MB (slow/largest.sh). Fitting a
 table takes about 300 bytes for each of its entries, and each core may be fitting one.
