@@ -1,5 +1,10 @@
 # Notes
 
+## Open questions
+- With `--bits`, should a new paper join a kept table whose pure black is what its own would round
+  down to? Today it doesn't, since it has to get no less than it wants, and that isn't rounded. So
+  with 6 bits, a paper that wants 248 passes over a table with 247, and gets a new one with 247.
+
 ## Rules that must always hold
 1. White uses no ink, on any paper.
 2. A gray that used only black ink still does, even if it falls between grid lines.
@@ -13,7 +18,9 @@
 7. If a run says that the papers fit in N tables, the same command succeeds with `--tables N`, and
    exits with 1 with any fewer. That includes a run with `--keep`, where N counts the kept tables.
 8. A kept paper prints every color exactly as it did with the file that `--keep` names.
-9. Rules 1 to 6 hold whatever that file holds, and it counts as an input.
+9. The other rules hold whatever that file holds, and it counts as an input.
+10. Every amount in the output is one that the printer can store in `--bits` bits.
+11. The report and the warnings describe the tables just as they're written.
 
 ## Other rules
 - The printer interpolates tetrahedrally, rounds each ink to the nearest whole number, and has the
@@ -31,8 +38,16 @@
   has the largest such amount among its papers. Only the table's ink limit can lower it. A paper
   with a rich black gets that black too if it shares the table, and the difference counts as error.
   A kept table's black stays as shipped, whatever its papers now want, and that counts as error too.
+  With `--bits`, a fitted table's black is then rounded like any other amount.
 - An ink limit shrinks cyan, magenta and yellow in proportion, and cuts black only after they're gone.
 - A shared table is fitted within the lowest ink limit of its papers.
+- With `--bits`, a table is fitted as it is without, and then each amount goes to the nearest that
+  the printer can store, or the larger of two. Whether papers can share is judged after that.
+- Rule 3 outranks that rounding. If it would put an entry over the table's limit, some amounts go
+  down to the next that can be stored. Those with the farthest to fall go up first, each if there's
+  room, and ties are in the order black, cyan, magenta, yellow.
+- A kept table is never rounded (rule 8). If it has an amount that the printer can't store, its kept
+  papers are refused. A table that's freed may have any amounts.
 - The limit applies to stored entries. Between them, the printer's rounding can add up to 2 in all.
 - Papers share where they can, even if the printer has tables to spare. The search for fewer groups
   stops once they fit the printer.
@@ -45,7 +60,7 @@
   seconds on four cores, or four times the work of its first start if that's more. It counts work
   and not time, so a slower machine takes longer and finds the same grid.
 - A table is fitted for the least squared error. Some of that is given up for the worst entries only
-  while a paper is over its tolerance.
+  while a paper is over its tolerance, before any rounding for `--bits`.
 - The same input always gives the same output. In the report, tables are numbered from 1 in the order
   of the output file, equal shifts are in order of red, green and blue, and a shift of 0 isn't listed.
 - An output that's a pipe or a device, such as /dev/stdout, is written directly, and before the
@@ -54,7 +69,7 @@
 - A paper's file has to be inside the folder, with no `..` in its path and no link that leads out.
   Two papers may name the same file, but not have the same name.
 - A kept table's grays are checked by what they print, so a trace of color that rounds away passes.
-- A kept paper that's refused is named with the first check that it fails, in the order white,
+- A kept paper that's refused is named with the first check that it fails, in the order bits, white,
   grays, limit, tolerance. That refusal comes before one for too few tables.
 - A new paper's pure black is compared after its own ink limit is applied. A redone paper is new in
   every way, so it may join the table that it had, if another paper keeps that.
