@@ -5,6 +5,7 @@ import ./grid { Grid }
 import ./inks { per_ink }
 import ./least_squares { Equations }
 import ./paper { Paper, Sample }
+import ./storage { Bits }
 
 // Returns a quick table, which copies what the paper wants at each node.
 pub fn sampled(grid: Grid, paper: Paper) -> ColorTable {
@@ -29,7 +30,8 @@ const patience = 40
 //
 // It starts with the table that's closest on average. While that's outside a tolerance, each round
 // adds weight to the worst entries and fits again, which gives up some of the average for them.
-pub fn fitted(grid: Grid, group: [Paper]) -> ColorTable {
+// Only the finished table is rounded to the amounts that the printer can store.
+pub fn fitted(grid: Grid, group: [Paper], bits: Bits = 8) -> ColorTable {
   require group.size > 0
   claim result.grid == grid
   claim every paper in group { paper.is_protected_by(result) }
@@ -61,7 +63,8 @@ pub fn fitted(grid: Grid, group: [Paper]) -> ColorTable {
     }
   }
 
-  best
+  entries = best.entries.map(inks => storage.stored(inks, constraints.ink_limit, bits))
+  ColorTable { grid, entries }
 }
 
 // Returns the largest excess, which is an error as a multiple of its paper's allowance.

@@ -147,3 +147,25 @@ test "a paper shares a table that has two steps to spare, however the others out
   reduced = fitted(coarse, group)
   for paper in group { expect paper.tolerates(reduced) }
 }
+
+test "with fewer bits, a table is the usual one rounded, and protects every paper in it" (
+  dense: [[u8; 2]; 2],
+  coarse: u8,
+  seeds: [u8; 2],
+  ink_limits: [InkLimit; 2],
+  bits: Bits,
+) {
+  group = [0, 1].map(at => paper_of(random_source(grid_with(dense[at]), seeds[at]), ink_limits[at]))
+  (usual, reduced) = (fitted(grid_with([coarse]), group), fitted(grid_with([coarse]), group, bits))
+  limit = min(ink_limits[0], ink_limits[1])
+  expect reduced.entries == usual.entries.map(inks => storage.stored(inks, limit, bits))
+  for paper in group { expect_protected(paper, reduced) }
+}
+
+test "pure black goes to the nearest amount that's within the table's limit" {
+  (solid, ink_limit, printed): (u8, InkLimit, u8) =
+    each((212, 1020, 170), (213, 1020, 255), (213, 255, 255), (213, 254, 170), (255, 169, 85))
+
+  group = [steep_paper(solid), steep_paper(10, ink_limit)]
+  expect fitted(grid_with([]), group, bits: 2).lookup(gray(0)) == [0, 0, 0, printed]
+}

@@ -9,10 +9,11 @@ import ./keeping { CantKeep, KeptTable }
 import ./paper { Paper, protected_prints_safely }
 import ./placement { LineCount }
 import ./shipped { Update }
+import ./storage { Bits }
 
 pub type TableCount = Int where it >= 1
 
-pub data Printer { lines: LineCount, max_tables: TableCount }
+pub data Printer { lines: LineCount, max_tables: TableCount, bits: Bits = 8 }
 
 pub data Plan {
   grid: Grid,
@@ -124,8 +125,10 @@ pub fn make(papers: [Paper], printer: Printer, update: Update? = none) -> Plan u
     none => (placement.choose_grid(papers, printer.lines), List<KeptTable>())
   }
 
-  groups = choose_groups(grid, papers, kept.map(each => each.group), printer.max_tables)
-  tables = kept.map(each => each.reduced) + tables_for(grid, papers, groups[kept.size..])
+  groups =
+    choose_groups(grid, papers, kept.map(each => each.group), printer.max_tables, printer.bits)
+  tables =
+    kept.map(each => each.reduced) + tables_for(grid, papers, groups[kept.size..], printer.bits)
   table_of = positions(groups, papers.size)
   prove every position, group in groups, at in group {
     0 <= at < papers.size and table_of[at] == position
@@ -181,15 +184,15 @@ spec fn Plan.keeps_table(self, position: Int, papers: [Paper], update: Update?) 
     and any at, paper in papers { @table_of.get(at) == position and asked.keeps(paper.name) }
 }
 
-// If the papers are said to fit in some number of tables, then a printer with the same lines is
-// refused just when it holds fewer than that.
+// If the papers are said to fit in some number of tables, then a printer with the same lines and
+// bits is refused just when it holds fewer than that.
 pub proof fn names_the_fewest_tables(
   papers: [Paper],
   refused: Printer,
   other: Printer,
   update: Update?,
 ) {
-  require other.lines == refused.lines
+  require other.lines == refused.lines and other.bits == refused.bits
   require if update is some(asked) { asked.shipped.grid.levels.size == refused.lines }
 
   claim if make(papers, refused, update) fails TooFewTables { groups } {
@@ -219,13 +222,13 @@ fn positions(groups: [Group], paper_count: Size) -> List<Int> {
   })
 }
 
-fn tables_for(grid: Grid, papers: [Paper], groups: [Group]) -> List<ColorTable> {
+fn tables_for(grid: Grid, papers: [Paper], groups: [Group], bits: Bits) -> List<ColorTable> {
   claim result.size == groups.size
   claim every position, reduced in result {
     reduced.grid == grid and suits(reduced, papers, groups[position])
   }
 
-  parallel.map(groups, group => table_for(grid, papers, group))
+  parallel.map(groups, group => table_for(grid, papers, group, bits))
 }
 
 spec fn suits(reduced: ColorTable, papers: [Paper], group: Group) -> Bool {
@@ -238,10 +241,10 @@ spec fn suits(reduced: ColorTable, papers: [Paper], group: Group) -> Bool {
 
 // The search has already fitted each shared table once. This checks the one that will be written,
 // so that no mistake in the search can make papers share a table that's wrong for them.
-fn table_for(grid: Grid, papers: [Paper], group: Group) -> ColorTable {
+fn table_for(grid: Grid, papers: [Paper], group: Group, bits: Bits) -> ColorTable {
   claim result.grid == grid and suits(result, papers, group)
 
-  reduced = fit.fitted(grid, members(papers, group))
+  reduced = fit.fitted(grid, members(papers, group), bits)
   if group.size > 1 and not group.all(at => papers[at].tolerates(reduced)) {
     panic("the search only returns groups that can share")
   }
@@ -255,18 +258,19 @@ fn choose_groups(
   papers: [Paper],
   kept: [Group],
   max_tables: TableCount,
+  bits: Bits,
 ) -> List<Group> {
   claim if succeeds {
     kept.size <= result.size <= max_tables and result[..kept.size] == kept
   }
 
-  if split(grid, papers, kept, max_tables) is some(groups) { return groups }
+  if split(grid, papers, kept, max_tables, bits) is some(groups) { return groups }
 
   // A fit may miss a table that exists, so one number's failure says nothing sure about another's.
   // Every run that gets here tries them in the same order, and so stops at the same groups.
   for allowed in 1..=papers.size {
     if allowed == max_tables { continue }
-    groups = split(grid, papers, kept, allowed) else continue
+    groups = split(grid, papers, kept, allowed, bits) else continue
     if groups.size > max_tables { fail TooFewTables { groups } }
     return groups
   }
@@ -275,25 +279,26 @@ fn choose_groups(
 }
 
 // The search starts afresh, so that its answer doesn't depend on which numbers were tried before.
-fn split(grid: Grid, papers: [Paper], kept: [Group], allowed: Int) -> List<Group>? {
+fn split(grid: Grid, papers: [Paper], kept: [Group], allowed: Int, bits: Bits) -> List<Group>? {
   claim if result is some(groups) {
     kept.size <= groups.size <= allowed and groups[..kept.size] == kept
   }
 
   if allowed < kept.size { return none }
   waiting = List.filled_by(papers.size, at => at).filter(at => not kept.any(group => group.has(at)))
-  found = try split_all(grid, members(papers, waiting), allowed - kept.size)
+  found = try split_all(grid, members(papers, waiting), allowed - kept.size, bits)
   kept + found.map(group => group.map(at => waiting[at]))
 }
 
-fn split_all(grid: Grid, papers: [Paper], allowed: Int) -> List<Group>? {
+fn split_all(grid: Grid, papers: [Paper], allowed: Int, bits: Bits) -> List<Group>? {
   claim if result is some(groups) { groups.size <= allowed }
 
   // Most pairs are plainly too different, which is much quicker to see than that a fit fails.
   clashes = parallel.map(papers, paper => papers.map(other => paper.clashes_with(other)))
   var search = grouping.Search.new(papers.size)
   groups = try search.split(allowed, group => {
-    not group.any(a => group.any(b => clashes[a][b])) and is_tolerated(grid, members(papers, group))
+    not group.any(a => group.any(b => clashes[a][b]))
+      and is_tolerated(grid, members(papers, group), bits)
   })
 
   if groups.size > allowed { panic("the search keeps to the number that's allowed") }
@@ -302,7 +307,7 @@ fn split_all(grid: Grid, papers: [Paper], allowed: Int) -> List<Group>? {
 
 fn members(papers: [Paper], group: Group) -> List<Paper> { group.map(at => papers[at]) }
 
-fn is_tolerated(grid: Grid, group: [Paper]) -> Bool {
-  reduced = fit.fitted(grid, group)
+fn is_tolerated(grid: Grid, group: [Paper], bits: Bits) -> Bool {
+  reduced = fit.fitted(grid, group, bits)
   group.all(paper => paper.tolerates(reduced))
 }

@@ -120,3 +120,25 @@ test "every plan keeps the rules" (
     }
   }
 }
+
+test "papers share only if the rounded table suits them" {
+  // With 4 bits, the amounts near these are 85 and 102.
+  four_bits = Printer { ..roomy, bits: 4 }
+  sharing = make([flat_paper(95, 7), flat_paper(96, 7)], four_bits)
+  expect sharing.table_of == [0, 0] and sharing.tables[0].entries[0] == [102, 0, 0, 0]
+
+  papers = [flat_paper(95, 6), flat_paper(96, 7)]
+  expect make(papers, roomy).table_of == [0, 0]
+  expect make(papers, four_bits).table_of == [0, 1]
+  expect make(papers, Printer { ..four_bits, max_tables: 1 }) fails TooFewTables {
+    groups: [[0], [1]],
+  }
+}
+
+test "another paper's limit can keep a shared amount from going up, and that counts" {
+  four_bits = Printer { ..roomy, bits: 4 }
+  thin = flat_paper(100, 15, ink_limit: 101)
+  sharing = make([flat_paper(100, 15), thin], four_bits)
+  expect sharing.table_of == [0, 0] and sharing.tables[0].entries[0] == [85, 0, 0, 0]
+  expect make([flat_paper(100, 14), thin], four_bits).table_of == [0, 1]
+}
