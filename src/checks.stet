@@ -1,18 +1,20 @@
-// The four checks that a table has to pass for a paper, when it wasn't fitted for that paper as it
-// is now.
+// The checks that a table has to pass for a paper, when it wasn't fitted for that paper as it is
+// now.
 import ./color_table { ColorTable }
 import ./grid { gray, white }
 import ./inks { is_black_only, no_ink, total }
 import ./paper { Paper }
 
 pub table Check | failure: LogLine {
+  bits          | "it has an amount that can't be stored with this --bits"
   white         | "it prints white with ink"
   grays         | "it prints a black-only gray with colored ink"
   limit         | "it has an entry over the paper's ink limit"
   tolerance     | "it's outside the paper's tolerance"
 }
 
-// The tolerance comes last, so if that's the answer, the table fails nothing else.
+// Tries the four checks that depend on the paper, which are all but `bits`. The tolerance comes
+// last, so if that's the answer, the table fails none of the others.
 pub fn first_failed(paper: Paper, reduced: ColorTable) -> Check? {
   claim (result is none or result == :tolerance) == paper.prints_safely_with(reduced)
   claim (result is none)

@@ -6,6 +6,7 @@ import ./grouping { Group }
 import ./inks { black }
 import ./paper { Paper }
 import ./shipped { Update }
+import ./storage { Bits }
 
 pub data KeptTable { reduced: ColorTable, group: Group }
 
@@ -48,7 +49,7 @@ spec fn passes(paper: Paper, reduced: ColorTable) -> Bool {
 
 // Returns the tables that have a kept paper, in the order that they were shipped in. Their
 // groups include the new papers that join them.
-pub fn kept_tables(papers: [Paper], update: Update) -> List<KeptTable> {
+pub fn kept_tables(papers: [Paper], update: Update, bits: Bits) -> List<KeptTable> {
   claim if succeeds { are_as_shipped(result, papers, update) }
   claim if succeeds {
     every each in result { each.suits(papers) }
@@ -68,7 +69,7 @@ pub fn kept_tables(papers: [Paper], update: Update) -> List<KeptTable> {
   }
 
   kept = still_used(papers, update)
-  misfits = kept.flat_map(each => each.misfits(papers))
+  misfits = kept.flat_map(each => each.misfits(papers, bits))
   if not misfits.is_empty() {
     fail CantKeep { misfits: misfits.sorted_by(each => each.paper) }
   }
@@ -93,12 +94,17 @@ fn still_used(papers: [Paper], update: Update) -> List<KeptTable> {
   })
 }
 
-fn KeptTable.misfits(self, papers: [Paper]) -> List<Misfit> {
+fn KeptTable.misfits(self, papers: [Paper], bits: Bits) -> List<Misfit> {
   claim if result.is_empty() { @suits(papers) }
   claim every misfit in result {
     @group.has(misfit.paper)
       and 0 <= misfit.paper < papers.size
       and not passes(papers[misfit.paper], @reduced)
+  }
+
+  // Rounding the table would change what its papers print.
+  if not storage.can_store(@reduced.entries, bits) {
+    return @group.map(paper => Misfit { paper, check: :bits })
   }
 
   @group.filter_map(paper => {

@@ -25,10 +25,11 @@ fn updated(
   tables: [ShippedTable],
   redo: [Text] = [],
   max_tables: Int = 9,
+  bits: Bits = 8,
 ) -> Plan {
   grid = tables[0].reduced.grid
   update = Update { shipped: Shipped { grid, tables: copy tables }, redo: copy redo }
-  plan.make(papers, Printer { lines: grid.levels.size, max_tables }, update)
+  plan.make(papers, Printer { lines: grid.levels.size, max_tables, bits }, update)
 }
 
 test "kept tables come first, in their old order and unchanged" {
@@ -138,4 +139,27 @@ test "a new paper's pure black can get darker, but not lighter than it wants" {
 
   papers = [paper_of(shipped, name: "a"), paper_of(flat(inks), ink_limit, 9, "new")]
   expect updated(papers, [shipping("a", shipped)]).table_of == [0, position]
+}
+
+test "a kept table that the printer can't store is refused, for a lone paper too" {
+  papers = [cyan_paper("a", 52), cyan_paper("b", 51), cyan_paper("c", 99), cyan_paper("d", 52)]
+  tables = [shipping("c", cyan(50)), shipping("b", cyan(51)), shipping("a d", cyan(52))]
+  expect updated(papers, tables, redo: ["d"], bits: 4) fails CantKeep {
+    misfits: [Misfit { paper: 0, check: :bits }, Misfit { paper: 2, check: :bits }],
+  }
+}
+
+test "a freed table may have any amounts, and only new tables are rounded" {
+  papers = [cyan_paper("a", 100), cyan_paper("b", 60, tolerance: 9), cyan_paper("new", 53)]
+  tables = [shipping("gone", cyan(53)), shipping("a", cyan(100)), shipping("b", cyan(51))]
+  chosen = updated(papers, tables, redo: ["a"], bits: 4)
+  expect chosen.table_of == [1, 0, 0] and chosen.tables == [cyan(51), cyan(102)]
+}
+
+test "the pure black that a new paper wants isn't rounded" {
+  shipped = flat([0, 0, 0, 247])
+  (amount, position): (u8, Int) = each((247, 0), (248, 1))
+  papers = [paper_of(shipped, name: "a"), paper_of(flat([0, 0, 0, amount]), 1020, 9, "new")]
+  chosen = updated(papers, [shipping("a", shipped)], bits: 6)
+  expect chosen.table_of == [0, position] and chosen.tables[position] == shipped
 }

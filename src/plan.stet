@@ -121,7 +121,7 @@ pub fn make(papers: [Paper], printer: Printer, update: Update? = none) -> Plan u
   }
 
   (grid, kept) = match update {
-    some(asked) => (asked.shipped.grid, keeping.kept_tables(papers, asked))
+    some(asked) => (asked.shipped.grid, keeping.kept_tables(papers, asked, printer.bits))
     none => (placement.choose_grid(papers, printer.lines), List<KeptTable>())
   }
 

@@ -34,6 +34,10 @@ fn nearest(amount: u8, bits: Bits) -> u8 {
   if amount - below < above - amount { below } else { above }
 }
 
+pub fn can_store(entries: [Inks], bits: Bits) -> Bool {
+  entries.all(inks => inks.all(amount => rounded_down(amount, bits) == amount))
+}
+
 // Gives each ink its nearest storable amount, as far as the limit allows. If there isn't room for
 // them all to go up, those with the farthest to fall go first, which keeps the worst shift least.
 pub fn stored(inks: Inks, limit: InkLimit, bits: Bits) -> Inks {

@@ -15,6 +15,7 @@ test "every amount goes to the nearest that's listed, and the larger of two" {
   for amount in 0..256 {
     best = amounts.min_by(other => ((other - amount).abs(), -other)) else panic("there are some")
     expect stored([u8(amount); 4], 1020, bits) == [u8(best); 4]
+    expect can_store([[0; 4], [0, 0, 0, u8(amount)]], bits) == amounts.has(amount)
   }
 }
 
