@@ -12,12 +12,14 @@ import ./placement { LineCount }
 import ./plan { Printer, TableCount, TooFewTables }
 import ./report
 import ./shipped { Shipped, Update }
+import ./storage { Bits }
 
 // Refits dense color tables for a smaller printer. FOLDER holds papers.csv and the tables it names.
 data Options {
   folder: cli.File,
   lines: LineCount,    // how many grid lines the printer has on each axis
   tables: TableCount,  // how many tables it can hold
+  bits: Bits = 8,      // how many bits it stores for each ink amount
   out: cli.File,       // where to write the reduced tables
   top: Size = 5,       // how many shifted colors to list for each paper
   keep: cli.File?,     // an earlier output, whose papers keep their tables
@@ -28,6 +30,7 @@ Options is cli.Cli {
   folder as "FOLDER",
   lines as "--lines N",
   tables as "--tables N",
+  bits as "--bits N",
   out as "-o --out FILE",
   top as "--top N",
   keep as "--keep FILE",
@@ -42,7 +45,9 @@ claim never uses files except [read_input, read_shipped, deliver]
 // The plan is for the printer that the command line describes.
 claim before plan.make(_, printer, _) {
   any cli.read<Options>(_, _, _, _, _) returned options {
-    printer.lines == options.lines and printer.max_tables == options.tables
+    printer.lines == options.lines
+      and printer.max_tables == options.tables
+      and printer.bits == options.bits
   }
 }
 
@@ -188,7 +193,7 @@ fn main() -> u8 {
   out = options.out.path()
   papers = read_papers(options.folder.path(), out) catch e { return io.report(2, "refit: {e}") }
   update = read_update(options, papers, out) catch e { return io.report(2, "refit: {e}") }
-  printer = Printer { lines: options.lines, max_tables: options.tables }
+  printer = Printer { lines: options.lines, max_tables: options.tables, bits: options.bits }
   chosen = plan.make(papers, printer, update) catch e {
     return match e {
       TooFewTables(needed) => refuse_printer(papers, printer, needed.groups)
