@@ -45,6 +45,14 @@ def wanted(color, inks, limit):
     return [totals[n + 1] - totals[n] for n in range(3)] + [black]
 
 
+def storable(bits):
+    return [int(Fraction(255 * i, 2**bits - 1) + Fraction(1, 2)) for i in range(2**bits)]
+
+
+def nearest(amount, amounts):
+    return min(amounts, key=lambda other: (abs(other - amount), -other))
+
+
 def is_black_only(inks):
     return inks[:3] == [0, 0, 0]
 
@@ -90,17 +98,18 @@ def run(folder, lines, tables, top, *more):
         return process, file.read()
 
 
-def check_table(grid, entries, group, is_kept):
-    """Checks the rules for white, grays and the ink limit, and for black if it was just fitted."""
-    limit = min(paper.limit for paper in group)
+def check_table(grid, entries, group, bits, is_kept):
+    """Checks the rules for bits, white, grays and the limit, and for black if it was fitted."""
+    limit, amounts = min(paper.limit for paper in group), storable(bits)
     assert len(entries) == len(grid) ** 3
     for entry in entries:
-        assert len(entry) == 4 and all(type(ink) is int and 0 <= ink <= 255 for ink in entry)
+        assert len(entry) == 4 and all(type(ink) is int and ink in amounts for ink in entry)
         assert sum(entry) <= limit, (entry, limit)
 
     assert printed(grid, entries, WHITE) == NO_INK
     if pure_blacks(group) and not is_kept:
-        assert printed(grid, entries, BLACK) == [0, 0, 0, min(max(pure_blacks(group)), limit)]
+        black = nearest(max(pure_blacks(group)), [each for each in amounts if each <= limit])
+        assert printed(grid, entries, BLACK) == [0, 0, 0, black]
     for level in set().union(*map(black_only_grays, group)):
         assert is_black_only(printed(grid, entries, [level] * 3)), level
 
@@ -129,7 +138,7 @@ def check_summary(row, paper, number, shifts):
     assert row[7:] == notes + ["white", "cleared"] * (paper.source[WHITE] != NO_INK), row
 
 
-def check(papers, lines, max_tables, top, process, written, update=None):
+def check(papers, lines, max_tables, top, process, written, update=None, bits=8):
     """Checks the file, the report and the warnings of a run. Returns the groups of papers."""
     assert process.returncode == 0, process.stderr
     output = json.loads(written)
@@ -147,7 +156,7 @@ def check(papers, lines, max_tables, top, process, written, update=None):
     groups = [[paper for paper in papers if paper.name in table["papers"]] for table in tables]
     for at, (table, group) in enumerate(zip(tables, groups)):
         assert table["papers"] == [paper.name for paper in group]
-        check_table(grid, table["entries"], group, is_kept=update and at < len(update.tables))
+        check_table(grid, table["entries"], group, bits, is_kept=update and at < len(update.tables))
 
     heading, summary, *rest = process.stdout.split("\n\n")
     changes = update.changes if update else []

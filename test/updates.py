@@ -15,10 +15,11 @@ def worst_error(paper, grid, entries):
     return checker.shifts_of(paper, grid, entries)[0][0]
 
 
-def failed_checks(paper, grid, entries):
+def failed_checks(paper, grid, entries, bits):
     """Returns a word from the message for each check that fails."""
     grays = [printed(grid, entries, [level] * 3) for level in black_only_grays(paper)]
     passes = {
+        "bits": {ink for entry in entries for ink in entry} <= set(checker.storable(bits)),
         "white": printed(grid, entries, WHITE) == NO_INK,
         "gray": all(map(is_black_only, grays)),
         "limit": max(map(sum, entries)) <= paper.limit,
@@ -32,7 +33,7 @@ def is_too_light(paper, grid, entries):
     return bool(pure_blacks([paper])) and printed(grid, entries, BLACK)[3] < wanted[3]
 
 
-def model(papers, shipped, redo, seen):
+def model(papers, shipped, redo, bits, seen):
     """Returns the first failed check of each paper that's refused, and the kept tables."""
     grid, refused, kept, joinable = shipped["grid"], {}, [], []
     for table in shipped["tables"]:
@@ -41,7 +42,7 @@ def model(papers, shipped, redo, seen):
         if not group:
             continue
         kept.append({"papers": [paper.name for paper in group], "entries": table["entries"]})
-        failures = {paper.name: failed_checks(paper, grid, table["entries"]) for paper in group}
+        failures = {p.name: failed_checks(p, grid, table["entries"], bits) for p in group}
         is_excused = list(failures.values()) == [["tolerance"]]
         seen["a kept paper is alone and over its tolerance"] += is_excused
         if not is_excused:
@@ -50,7 +51,7 @@ def model(papers, shipped, redo, seen):
 
     staying = [name for table in kept for name in table["papers"]]
     for paper in [] if refused else [paper for paper in papers if paper.name not in staying]:
-        passing = [each for each in joinable if not failed_checks(paper, grid, each["entries"])]
+        passing = [t for t in joinable if not failed_checks(paper, grid, t["entries"], bits)]
         choices = [each for each in passing if not is_too_light(paper, grid, each["entries"])]
         seen["a lighter black keeps a paper out"] += choices != passing
         seen["a new paper has a choice of tables"] += len(choices) > 1
@@ -108,19 +109,19 @@ def edit(rng, shipped):
         rng.choice(shipped["tables"])["entries"][node][rng.randrange(4)] = rng.choice([1, 40, 255])
 
 
-def expect_same_again(lines, tables, written):
+def expect_same_again(lines, tables, bits, written):
     with open("again.json", "w") as file:
         file.write(written)
-    process, again = checker.run("papers", lines, tables, 0, "--keep", "again.json")
+    process, again = checker.run("papers", lines, tables, 0, "--keep", "again.json", "--bits", bits)
     assert (process.returncode, again) == (0, written), process.stderr
 
 
-def try_seed(seed, seen):
+def try_seed(seed, seen, shipped_bits=8, bits=8):
     rng = random.Random(seed)
     papers, lines = random_papers(rng), rng.randint(2, 5)
     write_papers("papers", papers, rng)
-    _, written = checker.run("papers", lines, len(papers), 0)
-    expect_same_again(lines, len(papers), written)
+    _, written = checker.run("papers", lines, len(papers), 0, "--bits", shipped_bits)
+    expect_same_again(lines, len(papers), shipped_bits, written)
 
     shipped = json.loads(written)
     edit(rng, shipped)
@@ -131,12 +132,12 @@ def try_seed(seed, seen):
     redo = [paper.name for paper in papers if "new" not in paper.name and rng.random() < 0.15]
 
     def run(tables):
-        options = [word for name in redo for word in ("--redo", name)]
+        options = ["--bits", bits] + [word for name in redo for word in ("--redo", name)]
         return checker.run("papers", lines, tables, 3, "--keep", "shipped.json", *options)
 
     # Redoing the papers that are named has to be enough.
-    refused, kept = model(papers, shipped, redo, seen)
-    for check in ["white", "gray", "limit", "tolerance"]:
+    refused, kept = model(papers, shipped, redo, bits, seen)
+    for check in ["white", "gray", "limit", "tolerance"] + ["bits"] * (bits < 8):
         seen[f"a kept paper is refused for its {check}"] += check in refused.values()
     if refused:
         process, written = run(1)
@@ -144,7 +145,7 @@ def try_seed(seed, seen):
         for line, (name, check) in zip(process.stderr.splitlines(), refused.items(), strict=True):
             assert re.fullmatch(f"refit: {name} .*{check}.* --redo {name}", line), (line, check)
         redo += refused
-        refused, kept = model(papers, shipped, redo, seen)
+        refused, kept = model(papers, shipped, redo, bits, seen)
         assert not refused
 
     refusals = []
@@ -158,11 +159,19 @@ def try_seed(seed, seen):
     assert process.returncode == 0, process.stderr
     output = json.loads(written)
     update = checker.Update(shipped["grid"], kept, changes(papers, shipped, redo, output))
-    groups = checker.check(papers, lines, tables, 3, process, written, update)
+    groups = checker.check(papers, lines, tables, 3, process, written, update, bits)
     seen["new papers share a new table"] += any(len(group) > 1 for group in groups[len(kept) :])
     listed = ", ".join(" + ".join(paper.name for paper in group) for group in groups)
     assert all(text.endswith(f"They fit in {tables}: {listed}\n") for text in refusals), refusals
-    expect_same_again(lines, tables, written)
+    expect_same_again(lines, tables, bits, written)
 
 
-try_seeds(try_seed, 150)
+def try_with_bits(seed, seen):
+    """Tries a seed as it is, and then for a printer with fewer bits, which may be a new model."""
+    try_seed(seed, seen)
+    rng = random.Random(f"bits {seed}")
+    bits = rng.randint(1, 7)
+    try_seed(seed, seen, rng.choice([bits, bits, rng.randint(1, 8)]), bits)
+
+
+try_seeds(try_with_bits, 150)

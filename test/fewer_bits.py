@@ -1,0 +1,70 @@
+#!/usr/bin/env python3
+"""Checks --bits on generated papers, against the tables that they get without it:
+fewer_bits.py [COUNT]"""
+import functools
+import itertools
+import json
+import random
+import re
+import sys
+
+sys.dont_write_bytecode = True
+import checker
+from odd_papers import random_papers, try_seeds, write_papers
+
+
+@functools.cache
+def nearest(amount, bits):
+    return checker.nearest(amount, checker.storable(bits))
+
+
+def check_entry(fitted, entry, limit, bits, seen):
+    closest = [nearest(ink, bits) for ink in fitted]
+    seen["the nearest amounts are over the limit"] += sum(closest) > limit
+    seen["the nearest amounts just meet the limit"] += sum(closest) == limit != sum(fitted)
+    if sum(closest) <= limit:
+        assert entry == closest, (fitted, entry)
+        return
+
+    def shift(inks):
+        return max(abs(a - b) for a, b in zip(inks, fitted))
+
+    amounts = checker.storable(bits)
+    floors = [max(each for each in amounts if each <= ink) for ink in fitted]
+    ways = [list(way) for way in itertools.product(*zip(floors, closest)) if sum(way) <= limit]
+    assert entry in ways and shift(entry) == min(map(shift, ways)), (fitted, entry)
+
+    # No amount went down that had room to go up.
+    assert all(way == entry for way in ways if all(a >= b for a, b in zip(way, entry)))
+
+
+def try_seed(seed, seen):
+    rng = random.Random(seed)
+    papers, lines, bits = random_papers(rng), rng.randint(2, 6), rng.randint(1, 7)
+    write_papers("papers", papers, rng)
+    usual, usual_written = checker.run("papers", lines, len(papers), 3)
+    eight, eight_written = checker.run("papers", lines, len(papers), 3, "--bits", 8)
+    assert (eight.stdout, eight.stderr) == (usual.stdout, usual.stderr)
+    assert eight_written == usual_written
+
+    tables = 1
+    process, written = checker.run("papers", lines, tables, 3, "--bits", bits)
+    seen["there are too few tables"] += process.returncode == 1
+    if process.returncode == 1:
+        tables = int(re.search(r"They fit in (\d+):", process.stderr)[1])
+        assert checker.run("papers", lines, tables - 1, 3, "--bits", bits)[0].returncode == 1
+        process, written = checker.run("papers", lines, tables, 3, "--bits", bits)
+
+    groups = checker.check(papers, lines, tables, 3, process, written, bits=bits)
+    before, after = json.loads(usual_written), json.loads(written)
+    assert after["grid"] == before["grid"]
+    fitted = {tuple(table["papers"]): table["entries"] for table in before["tables"]}
+    for group, table in zip(groups, after["tables"]):
+        names, limit = tuple(table["papers"]), min(paper.limit for paper in group)
+        seen["rounding changes a group"] += names not in fitted
+        seen["a rounded table is shared"] += len(group) > 1
+        for exact, entry in zip(fitted.get(names, []), table["entries"]):
+            check_entry(exact, entry, limit, bits, seen)
+
+
+try_seeds(try_seed, 150)
