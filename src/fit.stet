@@ -2,10 +2,10 @@
 import ./color_table { ColorTable }
 import ./constraints { Constraints }
 import ./grid { Grid }
-import ./inks { per_ink }
+import ./inks { is_black_only, no_ink, per_ink, total }
 import ./least_squares { Equations }
 import ./paper { Paper, Sample }
-import ./storage { Bits }
+import ./storage { Bits, are_storable }
 
 // Returns a quick table, which copies what the paper wants at each node.
 pub fn sampled(grid: Grid, paper: Paper) -> ColorTable {
@@ -26,18 +26,32 @@ fn sampled_within(constraints: Constraints, grid: Grid, paper: Paper) -> ColorTa
 // The search gives up after this many rounds in a row that don't lower the worst error.
 const patience = 40
 
-// Returns a table for these papers to share, or for one to have alone.
-//
-// It starts with the table that's closest on average. While that's outside a tolerance, each round
-// adds weight to the worst entries and fits again, which gives up some of the average for them.
-// Only the finished table is rounded to the amounts that the printer can store.
+// Returns a table for these papers to share, or for one to have alone. Only the finished fit is
+// rounded to the amounts that the printer can store.
 pub fn fitted(grid: Grid, group: [Paper], bits: Bits = 8) -> ColorTable {
   require group.size > 0
-  claim result.grid == grid
+  claim result.grid == grid and are_storable(result.entries, bits)
   claim every paper in group { paper.is_protected_by(result) }
-  claim every paper in group { paper.keeps_pure_black(result.entry(0, 0, 0), group) }
+  claim every paper in group { paper.keeps_pure_black(result.entry(0, 0, 0), group, bits) }
 
   constraints = Constraints.new(grid, group)
+  best = best_within(constraints, grid, group)
+  entries = best.entries.map(inks => storage.stored(inks, constraints.ink_limit, bits))
+  prove every node, inks in entries {
+    total(inks) <= constraints.ink_limit
+      and (if constraints.holds[node] is not :free { is_black_only(inks) })
+      and if constraints.holds[node] == :exactly(0) { inks == no_ink }
+  }
+
+  ColorTable { grid, entries }
+}
+
+// It starts with the table that's closest on average. While that's outside a tolerance, each round
+// adds weight to the worst entries and fits again, which gives up some of the average for them.
+fn best_within(constraints: Constraints, grid: Grid, group: [Paper]) -> ColorTable {
+  require constraints.holds.size == grid.node_count()
+  claim result.grid == grid and constraints.allow_all(result.entries)
+
   var equations = equations_for(grid, group), reduced = sampled_within(constraints, grid, group[0])
   var best = reduced, best_excess = F64.infinity(), best_round = 0, round = 0
   var misses = group.map(paper => List<Miss?>.filled(paper.sample_count(), none))
@@ -63,8 +77,7 @@ pub fn fitted(grid: Grid, group: [Paper], bits: Bits = 8) -> ColorTable {
     }
   }
 
-  entries = best.entries.map(inks => storage.stored(inks, constraints.ink_limit, bits))
-  ColorTable { grid, entries }
+  best
 }
 
 // Returns the largest excess, which is an error as a multiple of its paper's allowance.

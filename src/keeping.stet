@@ -6,7 +6,7 @@ import ./grouping { Group }
 import ./inks { black }
 import ./paper { Paper }
 import ./shipped { Update }
-import ./storage { Bits }
+import ./storage { Bits, are_storable }
 
 pub data KeptTable { reduced: ColorTable, group: Group }
 
@@ -37,10 +37,16 @@ pub spec fn are_as_shipped(kept: [KeptTable], papers: [Paper], update: Update) -
     }
 }
 
-spec fn is_misfit(paper: Paper, update: Update) -> Bool {
+spec fn is_misfit(paper: Paper, update: Update, bits: Bits) -> Bool {
   not update.redo.has(paper.name) and any earlier in update.shipped.tables {
-    earlier.papers.has(paper.name) and not passes(paper, earlier.reduced)
+    earlier.papers.has(paper.name) and fails_a_check(paper, earlier.reduced, bits)
   }
+}
+
+spec fn fails_a_check(paper: Paper, reduced: ColorTable, bits: Bits) -> Bool {
+  opaque
+
+  not are_storable(reduced.entries, bits) or not passes(paper, reduced)
 }
 
 spec fn passes(paper: Paper, reduced: ColorTable) -> Bool {
@@ -52,7 +58,9 @@ spec fn passes(paper: Paper, reduced: ColorTable) -> Bool {
 pub fn kept_tables(papers: [Paper], update: Update, bits: Bits) -> List<KeptTable> {
   claim if succeeds { are_as_shipped(result, papers, update) }
   claim if succeeds {
-    every each in result { each.suits(papers) }
+    every each in result {
+      each.suits(papers) and are_storable(each.reduced.entries, bits)
+    }
   }
 
   claim if succeeds {
@@ -64,14 +72,22 @@ pub fn kept_tables(papers: [Paper], update: Update, bits: Bits) -> List<KeptTabl
   // It only refuses a paper that's kept, and whose table really fails a check.
   claim if fails CantKeep { misfits } {
     misfits.size > 0 and every misfit in misfits {
-      0 <= misfit.paper < papers.size and is_misfit(papers[misfit.paper], update)
+      0 <= misfit.paper < papers.size and is_misfit(papers[misfit.paper], update, bits)
     }
   }
 
   kept = still_used(papers, update)
   misfits = kept.flat_map(each => each.misfits(papers, bits))
   if not misfits.is_empty() {
+    prove every misfit in misfits {
+      0 <= misfit.paper < papers.size and is_misfit(papers[misfit.paper], update, bits)
+    }
+
     fail CantKeep { misfits: misfits.sorted_by(each => each.paper) }
+  }
+
+  prove every each in kept {
+    each.suits(papers) and are_storable(each.reduced.entries, bits)
   }
 
   with_new_papers(papers, update, kept)
@@ -95,11 +111,12 @@ fn still_used(papers: [Paper], update: Update) -> List<KeptTable> {
 }
 
 fn KeptTable.misfits(self, papers: [Paper], bits: Bits) -> List<Misfit> {
-  claim if result.is_empty() { @suits(papers) }
+  proved require @group.size > 0 and every at in @group { 0 <= at < papers.size }
+  claim if result.is_empty() { @suits(papers) and are_storable(@reduced.entries, bits) }
   claim every misfit in result {
     @group.has(misfit.paper)
       and 0 <= misfit.paper < papers.size
-      and not passes(papers[misfit.paper], @reduced)
+      and fails_a_check(papers[misfit.paper], @reduced, bits)
   }
 
   // Rounding the table would change what its papers print.

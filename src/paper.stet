@@ -4,6 +4,7 @@ import ./color_table { ColorTable, gray_prints_as_stored }
 import ./grid { Color, gray, node_has_lines, white }
 import ./inks { InkLimit, Inks, black, difference, is_black_only, limited, no_ink, total }
 import ./interpolation
+import ./storage { Bits, is_most_within, nearest }
 
 pub data Paper {
   name: Text,
@@ -122,11 +123,14 @@ pub spec fn Paper.pure_black(self) -> u8? {
 }
 
 // The rule for pure black, where `inks` is the entry for it in a table that `group` uses.
-pub spec fn Paper.keeps_pure_black(self, inks: Inks, group: [Paper]) -> Bool {
+pub spec fn Paper.keeps_pure_black(self, inks: Inks, group: [Paper], bits: Bits) -> Bool {
   amount = @pure_black() else return true
   is_black_only(inks)
-    and (inks[black] >= amount or any other in group { inks[black] == other.ink_limit })
-    and any other in group { other.pure_black() is some(most) and inks[black] <= most }
+    and (inks[black] >= nearest(amount, bits)
+      or any other in group { is_most_within(inks[black], other.ink_limit, bits) })
+    and any other in group {
+      other.pure_black() is some(most) and inks[black] <= nearest(most, bits)
+    }
 }
 
 // The rule for pure black, for a new paper that joins a kept table.

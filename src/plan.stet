@@ -9,7 +9,7 @@ import ./keeping { CantKeep, KeptTable }
 import ./paper { Paper, protected_prints_safely }
 import ./placement { LineCount }
 import ./shipped { Update }
-import ./storage { Bits }
+import ./storage { Bits, are_storable, is_most_within, nearest }
 
 pub type TableCount = Int where it >= 1
 
@@ -38,6 +38,11 @@ pub fn make(papers: [Paper], printer: Printer, update: Update? = none) -> Plan u
       and every position in result.table_of { 0 <= position < result.tables.size }
   }
 
+  // Every amount is one that the printer can store.
+  claim if succeeds {
+    every reduced in result.tables { are_storable(reduced.entries, printer.bits) }
+  }
+
   // A kept paper has the very table that it shipped with, and so it prints every color as it did.
   claim if succeeds and update is some(asked) {
     result.grid == asked.shipped.grid
@@ -64,21 +69,23 @@ pub fn make(papers: [Paper], printer: Printer, update: Update? = none) -> Plan u
     }
   }
 
-  // In a table that isn't kept, pure black keeps its amount. It's only lighter if it's at the ink
-  // limit of a paper that uses the table, and it's no darker than the pure black of one that does.
+  // In a table that isn't kept, pure black gets the nearest storable amount to its own. It's only
+  // lighter if that's the most within the ink limit of a paper that uses the table, and it's no
+  // darker than the nearest to the pure black of one that does.
   claim if succeeds {
     every at, paper in papers {
       position = result.table_of[at]
       if result.tables[position].lookup(gray(0)) returns printed {
         if paper.pure_black() is some(amount) and not result.keeps_table(position, papers, update) {
           is_black_only(printed)
-            and (printed[black] >= amount or any other, sharer in papers {
-              result.table_of[other] == position and printed[black] == sharer.ink_limit
+            and (printed[black] >= nearest(amount, printer.bits) or any other, sharer in papers {
+              result.table_of[other] == position
+                and is_most_within(printed[black], sharer.ink_limit, printer.bits)
             })
             and any other, sharer in papers {
               result.table_of[other] == position
                 and sharer.pure_black() is some(most)
-                and printed[black] <= most
+                and printed[black] <= nearest(most, printer.bits)
             }
         }
       }
@@ -139,7 +146,7 @@ pub fn make(papers: [Paper], printer: Printer, update: Update? = none) -> Plan u
   }
 
   prove every position in kept.size..groups.size {
-    suits(tables[position], papers, groups[position])
+    suits(tables[position], papers, groups[position], printer.bits)
   }
 
   prove every at in 0..papers.size { papers[at].prints_safely_with(tables[table_of[at]]) } by {
@@ -164,6 +171,7 @@ pub fn make(papers: [Paper], printer: Printer, update: Update? = none) -> Plan u
       or paper.keeps_pure_black(
         tables[table_of[at]].entry(0, 0, 0),
         groups[table_of[at]].map(other => papers[other]),
+        printer.bits,
       )
   }
 
@@ -225,24 +233,30 @@ fn positions(groups: [Group], paper_count: Size) -> List<Int> {
 fn tables_for(grid: Grid, papers: [Paper], groups: [Group], bits: Bits) -> List<ColorTable> {
   claim result.size == groups.size
   claim every position, reduced in result {
-    reduced.grid == grid and suits(reduced, papers, groups[position])
+    reduced.grid == grid and suits(reduced, papers, groups[position], bits)
   }
 
   parallel.map(groups, group => table_for(grid, papers, group, bits))
 }
 
-spec fn suits(reduced: ColorTable, papers: [Paper], group: Group) -> Bool {
-  (every at in group { 0 <= at < papers.size }) and every at in group {
-    papers[at].is_protected_by(reduced)
-      and papers[at].keeps_pure_black(reduced.entry(0, 0, 0), group.map(other => papers[other]))
-      and if group.size > 1 { papers[at].is_within_tolerance(reduced) }
-  }
+spec fn suits(reduced: ColorTable, papers: [Paper], group: Group, bits: Bits) -> Bool {
+  are_storable(reduced.entries, bits)
+    and (every at in group { 0 <= at < papers.size })
+    and every at in group {
+      papers[at].is_protected_by(reduced)
+        and papers[at].keeps_pure_black(
+          reduced.entry(0, 0, 0),
+          group.map(other => papers[other]),
+          bits,
+        )
+        and if group.size > 1 { papers[at].is_within_tolerance(reduced) }
+    }
 }
 
 // The search has already fitted each shared table once. This checks the one that will be written,
 // so that no mistake in the search can make papers share a table that's wrong for them.
 fn table_for(grid: Grid, papers: [Paper], group: Group, bits: Bits) -> ColorTable {
-  claim result.grid == grid and suits(result, papers, group)
+  claim result.grid == grid and suits(result, papers, group, bits)
 
   reduced = fit.fitted(grid, members(papers, group), bits)
   if group.size > 1 and not group.all(at => papers[at].tolerates(reduced)) {
