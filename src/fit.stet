@@ -56,6 +56,7 @@ fn best_within(constraints: Constraints, grid: Grid, group: [Paper]) -> ColorTab
   var best = reduced, best_excess = F64.infinity(), best_round = 0, round = 0
   var misses = group.map(paper => List<Miss?>.filled(paper.sample_count(), none))
   while round - best_round <= patience {
+    // Every round's table is within the constraints, so whichever is best is too.
     invariant reduced.grid == grid and constraints.allow_all(reduced.entries)
     invariant best.grid == grid and constraints.allow_all(best.entries)
 

@@ -43,17 +43,15 @@ fn amounts_around(amount: u8, bits: Bits) -> (u8, u8) {
   last = (1 << bits) - 1  // The printer's steps run from 0 for no ink to this for solid.
   step = Int(amount) * last / 255
   (below, above) = ((255 * step + last / 2) / last, (255 * (step + 1) + last / 2) / last)
-  prove 0 <= step < (1 << bits)
-      and below <= amount <= above
-      and (below == amount or (step + 1 < (1 << bits) and above <= 255)) by {
-    cases bits
-  }
 
-  prove is_amount_at(below, step, bits) and is_amount_at(above, step + 1, bits) by { cases bits }
+  // These two are storable and enclose the amount, and nothing between them is storable.
+  prove 0 <= step < (1 << bits)
+    and below <= amount <= above
+    and (below == amount or (step + 1 < (1 << bits) and above <= 255))
+
+  prove is_amount_at(below, step, bits) and is_amount_at(above, step + 1, bits)
   prove every at in 0..(1 << bits), other: u8 {
     if is_amount_at(other, at, bits) { other <= below or other >= above }
-  } by {
-    cases bits
   }
 
   if amount == below or amount == above { (amount, amount) } else { (u8(below), u8(above)) }
