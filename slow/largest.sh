@@ -16,3 +16,7 @@ grep -q '"papers":\["gloss","satin"\]' "$work/tables.json"
 "$PROGRAM" "$work/papers" --lines 17 --tables 1 --keep "$work/tables.json" --redo satin \
   -o "$work/again.json"
 cmp "$work/tables.json" "$work/again.json"
+
+# With 6 bits, they still share a table.
+"$PROGRAM" "$work/papers" --lines 17 --tables 1 --bits 6 -o "$work/small.json"
+grep -q '"papers":\["gloss","satin"\]' "$work/small.json"

@@ -12,6 +12,11 @@ for bound in gloss:5 satin:6 matte:6 card:7 plain:8; do
   test "$worst" -le "${bound#*:}" || { echo "the worst error is $worst, for $bound" >&2; exit 1; }
 done
 
+# That's README.md's printer with fewer bits. It has the same grid, and the same papers share.
+"$PROGRAM" papers --lines 9 --tables 3 --bits 5 -o small.json > small_report
+test "$(head -n 1 small_report)" = "$(head -n 1 report)"
+grep -q '"papers":\["gloss","satin"\].*"papers":\["matte","card"\]' small.json
+
 # A link is another way for the output to name an input.
 ln -s papers/gloss.csv link
 code=0
