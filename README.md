@@ -42,6 +42,32 @@ that's over its tolerance even with a table of its own gets a warning, and is st
 With exit code 1, the message names the fewest tables that it would accept, and their groups, as in
 "They fit in 3: a + e, b + g, c + d + f".
 
+## Printers that store fewer bits
+
+`--bits N` is how many bits the printer has for each ink amount, from 1 to 8, which is the default.
+It can then store the 2^N amounts 255 × i / (2^N − 1), each to the nearest whole number. With 2 bits
+those are 0, 85, 170 and 255.
+
+    tmp/main tmp/papers --lines 9 --tables 3 --bits 5 --top 0 -o tmp/small.json
+
+That prints:
+
+    Grid lines: 0 16 40 72 104 135 175 215 255
+
+    paper  table  ink limit  entries cut  tolerance  worst  mean
+    gloss      1        720            0          8      7  2.63
+    satin      1        700            0          8      7  3.20
+    matte      2        560            0         10      7  2.70
+    card       2        540            0         10      8  2.74
+    plain      3        420          987         16     10  2.67
+
+- **Each fitted amount becomes the nearest that can be stored,** or the larger of two that are
+  equally near. The grid is the same as without `--bits`, and amounts are still from 0 to 255.
+- **The ink limit comes first.** Where rounding up would put an entry over it, some of that entry's
+  amounts go down instead, even pure black's.
+- **The rounding counts as error,** so fewer papers may share. With `--bits 4`, these five need a
+  table each, and gloss and satin get warnings.
+
 ## Updating shipped tables
 
 A plain run refits everything, so adding one paper can move the others' colors. To prevent that,
@@ -77,7 +103,8 @@ its source entries.
   change, even in their pure black. The table has to pass four checks for the paper as it is now:
   white has no ink, its black-only grays stay so, every entry is within its limit, and it's within
   its tolerance. If a table's only kept paper fails just the last, it gets the usual warning, and no
-  paper joins it.
+  paper joins it. A kept table is never rounded, so its papers have to be redone if it has an amount
+  that can't be stored with `--bits`. The file doesn't record the bits, so pass them on each update.
 - **Any other paper is new.** It joins a kept table that passes those checks for it, and prints its
   pure black no lighter than it wants. Of several, it takes the one with its smallest worst error,
   and then the earliest. The papers that are left get new tables, on the kept grid.
@@ -111,24 +138,28 @@ NOTES.md says why, and lists the other choices that were made.
 src/plan.stet):
 - A kept paper has the grid and the entries that it shipped with, so it prints every color as it
   did.
+- Every amount is one that the printer can store with `--bits`.
 - White uses no ink.
 - A gray whose source entry uses only black ink still does, as does any gray between two such
   entries that are neighbors.
 - If a paper uses only black ink for the color black, it's printed with only black ink. In a table
-  that isn't kept, the amount is the largest of any such paper that uses the table, cut to the
-  lowest limit of all that use it. A new paper in a kept table gets at least the amount that it
-  wants.
+  that isn't kept, the amount is the nearest storable one to the largest of any such paper that uses
+  the table, cut to the most that can be stored within the lowest limit of all that use it. A new
+  paper in a kept table gets at least the amount that it wants.
 - Every stored entry is four whole numbers, within the ink limit of each paper that uses it. No
   color between the entries is more than 2 over that limit.
 - All the tables have one grid, of `--lines` lines.
 
 Also proved:
-- If the papers are refused and said to fit in N tables, then with the same `--lines`, `--keep` and
-  `--redo` they're refused for every smaller number, and for none from N up
+- If the papers are refused and said to fit in N tables, then with the same `--lines`, `--bits`,
+  `--keep` and `--redo` they're refused for every smaller number, and for none from N up
   (`names_the_fewest_tables`, in src/plan.stet).
 - The shipped grid, names and entries are the ones in the JSON that was read from the kept file.
-- A kept paper is only found unfit for its table if one of the four checks fails (`kept_tables`, in
-  src/keeping.stet).
+- A kept paper is only found unfit for its table if one of the four checks fails, or the table has
+  an amount that can't be stored (`kept_tables`, in src/keeping.stet).
+- Rounding an entry gives each ink its nearest storable amount, unless those add up to more than the
+  limit. Then each gets that or the next one down. With 8 bits it changes nothing (`stored`, in
+  src/storage.stet).
 - The amounts that the program takes to be printed are those of textbook tetrahedral interpolation,
   with halves rounded up. src/interpolation.stet defines them, apart from the code.
 - What's wanted at a source entry is no ink for white, and otherwise that entry within the paper's
@@ -142,7 +173,7 @@ Also proved:
 a kept file can hold anything:
 - Each paper that shares a table is within its tolerance at every source entry. The check is proved
   to test exactly that, by the printed and wanted amounts above.
-- A kept table keeps the rules above for white, grays and ink limits, or the run is refused.
+- A kept table keeps the rules above for bits, white, grays and ink limits, or the run is refused.
 - Each paper has just one table, and there are no more than `--tables`.
 
 The proofs start from the papers as they were read, and end before the file is saved. They're about
@@ -156,6 +187,8 @@ printer interpolates this way.
 - With `--keep`: refusing bad input, naming every paper that fails and which check, letting a lone
   paper off its tolerance, which table a new paper joins, the order of the tables, and that keeping
   an output with nothing changed writes the same file.
+- With `--bits`: that the grid and the fit are the ones without it, and which amounts go down at the
+  limit.
 - Which way a colored ink's share is rounded when the limit cuts it.
 - Saving the file, and that a failed run keeps the last output. If the disk fails or the run is
   killed during the save itself, the file is the old one or the new one, and never a part.
@@ -164,10 +197,11 @@ printer interpolates this way.
   outside randomness.
 - That papers which can share do, and how good the grid and the entries are. Those come from
   searches that may miss the best answer. So exit code 1 or a warning doesn't show that no tables
-  would do. The fit can miss a table that has a few steps to spare. The grid search tries many
-  starts, but it may still miss the best grid, and it judges a grid by quick tables that only
-  approximate the fitted ones. Of drawn smooth sources of 33 levels that some grid of 4 to 9 lines
-  holds exactly, at least nine in ten have to come out with a worst error of 1 or less.
+  would do. The fit can miss a table that has a few steps to spare, and more with `--bits`, since it
+  isn't tried again after rounding. The grid search tries many starts, but it may still miss the
+  best grid, and it judges a grid by quick tables that only approximate the fitted ones. Of drawn
+  smooth sources of 33 levels that some grid of 4 to 9 lines holds exactly, at least nine in ten
+  have to come out with a worst error of 1 or less.
 
 test/checker.py checks the built program's file, report and warnings with an interpolator of its
 own. It gets the sample papers, and 150 generated sets that have uneven levels, rich grays, inked
@@ -176,7 +210,8 @@ whites and limits that cut a shared table. To try more sets, run this in an empt
     PROGRAM=PROJECT/tmp/main PROJECT/test/odd_papers.py 3000
 
 test/updates.py does the same for 150 generated updates, some with an edited file, and compares them
-with a plain model of `--keep` and `--redo`. It takes a count too.
+with a plain model of `--keep` and `--redo`, with 8 bits and with fewer. test/fewer_bits.py compares
+the tables of 150 sets with and without `--bits`. Both take a count too.
 
 ## Speed
 
