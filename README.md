@@ -138,14 +138,16 @@ NOTES.md says why, and lists the other choices that were made.
 src/plan.stet):
 - A kept paper has the grid and the entries that it shipped with, so it prints every color as it
   did.
-- Every amount is one that the printer can store with `--bits`.
+- Every amount is one that can be stored in the `--bits` given to this run.
 - White uses no ink.
 - A gray whose source entry uses only black ink still does, as does any gray between two such
   entries that are neighbors.
-- If a paper uses only black ink for the color black, it's printed with only black ink. In a table
-  that isn't kept, the amount is the nearest storable one to the largest of any such paper that uses
-  the table, cut to the most that can be stored within the lowest limit of all that use it. A new
-  paper in a kept table gets at least the amount that it wants.
+- A paper has a pure black if its source uses only black ink for the color black. That color is
+  then printed with no other ink.
+- In a new table, pure black is the darkest one among its papers, rounded to the nearest storable
+  amount. If that's over any of their ink limits, it's the most that can be stored within them all.
+  With few bits, that can be no ink.
+- A new paper that joins a kept table gets a pure black no lighter than it wants.
 - Every stored entry is four whole numbers, within the ink limit of each paper that uses it. No
   color between the entries is more than 2 over that limit.
 - All the tables have one grid, of `--lines` lines.
@@ -155,19 +157,20 @@ Also proved:
   `--keep` and `--redo` they're refused for every smaller number, and for none from N up
   (`names_the_fewest_tables`, in src/plan.stet).
 - The shipped grid, names and entries are the ones in the JSON that was read from the kept file.
-- A kept paper is only found unfit for its table if one of the four checks fails, or the table has
-  an amount that can't be stored (`kept_tables`, in src/keeping.stet).
+- A kept paper is only refused its table if that has an amount that can't be stored, or fails the
+  check for white, grays, ink limit or tolerance (`kept_tables`, in src/keeping.stet).
 - Rounding an entry gives each ink its nearest storable amount, unless those add up to more than the
-  limit. Then each gets that or the next one down. With 8 bits it changes nothing (`stored`, in
+  limit. Then some may be rounded down instead. With 8 bits it changes nothing (`stored`, in
   src/storage.stet).
 - The amounts that the program takes to be printed are those of textbook tetrahedral interpolation,
   with halves rounded up. src/interpolation.stet defines them, apart from the code.
-- What's wanted at a source entry is no ink for white, and otherwise that entry within the paper's
-  limit. The limit leaves alone an entry that's within it. It cuts any other to just the limit,
-  black last, and leaves each colored ink less than one step from its share.
+- A paper wants no ink for white, and its source entry for any other color. An entry that's over
+  the paper's limit is first cut to just that limit. Cyan, magenta and yellow shrink in proportion,
+  to within rounding, and black is cut last.
 - The JSON reads back as the chosen grid and entries, and each table names just the papers that use
   it. That's the text which the command hands to `deliver`, the only function that writes files.
-- A file is read only after a check has found that it isn't the output.
+- The kept file is read only after a check has found that it isn't the output. The same protection
+  for papers.csv and the papers' files is only tested.
 
 **Checked on every run,** before anything is written, since the search for groups isn't proved and
 a kept file can hold anything:
@@ -178,8 +181,8 @@ a kept file can hold anything:
 
 The proofs start from the papers as they were read, and end before the file is saved. They're about
 runs that end with tables or a refusal, and don't say that any run does. They put no bound on the
-errors of a paper that has a table to itself, so watch for its warning. Nor can they say that a real
-printer interpolates this way.
+errors of a paper that has a table to itself, so watch for its warning. Nor do they bound any
+paper's errors between its source entries, or say that a real printer interpolates this way.
 
 **Only tested:**
 - Reading the CSV, the report, the warnings and the exit codes.
