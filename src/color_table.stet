@@ -62,14 +62,28 @@ pub fn ColorTable.grays_around(self, level: u8) -> (Inks, Inks) {
   (@entries[@grid.gray_node(low)], @entries[@grid.gray_node(high)])
 }
 
-// True if this gray has an entry that uses only black ink, or lies between two such neighbors.
+// True if the gray entry on this line uses only black ink. One that has no ink goes by the nearest
+// darker one that has some, if there is one.
+spec fn ColorTable.is_black_only_line(self, line: Int) -> Bool {
+  require 0 <= line < @grid.levels.size
+
+  every inked in 0..line + 1 {
+    if every lighter in inked + 1..line + 1 { @entry(lighter, lighter, lighter) == no_ink } {
+      is_black_only(@entry(inked, inked, inked))
+    }
+  }
+}
+
+// True if this gray has a black-only entry, or lies between two such neighbors. So is one that
+// mixes no ink with a lighter black-only entry, unless that's white, whose ink is cleared.
 pub spec fn ColorTable.stores_black_only_gray(self, level: u8) -> Bool {
   levels = @grid.levels
   any low in 0..levels.size, high in 0..levels.size {
     low <= high <= low + 1
       and levels[low] <= level <= levels[high]
-      and is_black_only(@entry(low, low, low))
-      and is_black_only(@entry(high, high, high))
+      and @is_black_only_line(high)
+      and (@is_black_only_line(low)
+        or (@entry(low, low, low) == no_ink and levels[low] < level and levels[high] < 255))
   }
 }
 

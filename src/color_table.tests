@@ -43,6 +43,21 @@ test "a gray is black-only at such an entry, or between two of them" {
   }
 }
 
+test "a gray with no ink is black-only if the nearest darker one with ink is, or there's none" {
+  var source = ColorTable.filled_by(grid_with([50, 100, 150, 200]), _ => no_ink)
+  (at_50, at_100, is_pure): (Inks, Inks, Bool) = each(
+    (no_ink, no_ink, true),
+    ([0, 0, 0, 9], no_ink, true),
+    ([0, 1, 0, 9], no_ink, false),
+    ([0, 1, 0, 9], [0, 0, 0, 1], true),
+    ([0, 0, 0, 9], [1, 0, 0, 0], false),
+  )
+
+  source.entries[source.grid.gray_node(1)] = at_50
+  source.entries[source.grid.gray_node(2)] = at_100
+  for level in 100..256 { expect source.has_black_only_gray(u8(level)) == is_pure }
+}
+
 test "rounding can add 2 to the entries' total" {
   ends = ColorTable.filled_by(grid_with([2]), at => if at.red == 0 {
     [9, 9, 0, 0]

@@ -1,4 +1,5 @@
 import random
+import ./checks
 import ./grid { Color, gray }
 import ./helpers { expect_protected, grid_with, paper_of, random_source }
 import ./inks { InkLimit }
@@ -48,6 +49,48 @@ test "a gray made of colored inks keeps them, though they round to nothing near 
   composite = paper_of(ColorTable.filled_by(grid_with([128]), at => [(255 - at.red) / 4; 4]))
   expect composite.source.lookup(gray(254)) == [0, 0, 0, 0]
   expect fitted(grid_with([128]), [composite]).lookup(gray(128)) == [31, 31, 31, 31]
+}
+
+type GrayKind = blank | black_ink | colored
+
+// Its gray entries are of these kinds, from the color black up to white.
+fn paper_with_grays(kinds: [GrayKind]) -> Paper {
+  var source = ColorTable.filled_by(grid_with([50, 100, 150, 200]), _ => [30, 30, 30, 30])
+  for line, kind in kinds {
+    source.entries[source.grid.gray_node(line)] = match kind {
+      :blank => no_ink
+      :black_ink => [0, 0, 0, 60]
+      :colored => [60, 60, 60, 0]
+    }
+  }
+
+  paper_of(source, tolerance: 255)
+}
+
+test "a source with no gray of black ink loses no color, wherever its grays are blank" (
+  are_blank: [Bool; 4],
+  white: GrayKind,
+  coarse: [u8; 2],
+) {
+  between = are_blank.map(is_blank => if is_blank { GrayKind.blank } else { :colored })
+  paper = paper_with_grays([GrayKind.colored] + between + [white])
+  plain_copy = ColorTable.filled_by(grid_with(coarse), at => paper.wanted(at))
+  expect sampled(plain_copy.grid, paper) == plain_copy
+  expect checks.first_failed(paper, plain_copy) is none
+}
+
+test "a gray that the source prints with black ink alone gets no color, whatever is around it" (
+  kinds: [GrayKind; 5],
+  coarse: [u8; 2],
+) {
+  paper = paper_with_grays(kinds + [GrayKind.blank])
+  reduced = fitted(grid_with(coarse), [paper])
+  for level in 0..256 {
+    inks = paper.source.lookup(gray(u8(level)))
+    if inks[..3] == [0, 0, 0] and inks[3] > 0 {
+      expect reduced.lookup(gray(u8(level)))[..3] == [0, 0, 0]
+    }
+  }
 }
 
 // Its black ink falls away fast, so a straight line through it would start well below `solid`.

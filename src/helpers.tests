@@ -82,5 +82,7 @@ pub fn csv_of(source: ColorTable) -> Text {
 }
 
 fn has_black_only_entry(source: ColorTable, line: Int) -> Bool {
-  source.entries[source.grid.node(line, line, line)][..3] == [0, 0, 0]
+  inks = source.entries[source.grid.node(line, line, line)]
+  if inks == [0, 0, 0, 0] and line > 0 { return has_black_only_entry(source, line - 1) }
+  inks[..3] == [0, 0, 0]
 }

@@ -62,10 +62,20 @@ def levels_of(paper):
 
 
 def black_only_grays(paper):
-    """Returns the gray levels that have a black-only entry, or lie between two."""
+    """Returns the gray levels that NOTES.md counts as black-only."""
     levels = levels_of(paper)
-    stored = {level for level in levels if is_black_only(paper.source[level, level, level])}
-    spans = [range(a, b) for a, b in zip(levels, levels[1:]) if a in stored and b in stored]
+    inks = {level: paper.source[level, level, level] for level in levels}
+    stored = set()
+    for level in levels:
+        inked = [inks[other] for other in levels if other <= level and inks[other] != NO_INK]
+        if not inked or is_black_only(inked[-1]):
+            stored.add(level)
+
+    spans = [
+        range(a + 1, b)
+        for a, b in zip(levels, levels[1:])
+        if b in stored and (a in stored or inks[a] == NO_INK and b < 255)
+    ]
     return stored.union(*spans)
 
 

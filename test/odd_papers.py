@@ -19,7 +19,7 @@ def random_levels(rng):
 
 
 def random_source(rng, levels, gain):
-    """Returns a smooth source, with noise. Some grays are rich, and white may have ink."""
+    """Returns a smooth source, with noise. Some grays are rich or blank, and white may have ink."""
     noise, solid, tint = rng.choice([0, 2, 12]), rng.randint(200, 255), rng.randint(1, 12)
     rich_share = rng.choice([0, 0.4, 1])
     source = {}
@@ -35,6 +35,8 @@ def random_source(rng, levels, gain):
         source[color] = inks
     if rng.random() < 0.5:
         source[WHITE] = NO_INK
+    if len(levels) > 2 and rng.random() < 0.3:
+        source[(rng.choice(levels[1:-1]),) * 3] = NO_INK
     return source
 
 
