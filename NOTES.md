@@ -1,6 +1,10 @@
 # Notes
 
 ## Open questions
+- If a source's grays go from colored inks to no ink and then to black alone, should the grays
+  between those last two entries count as black-only? They do, though the blank entry doesn't: the
+  source prints them with black alone, so rule 2 covers them. They don't if the last entry is white,
+  since its ink is cleared.
 - With `--bits`, should a new paper join a kept table whose pure black is what its own would round
   down to? Today it doesn't, since it has to get no less than it wants, and that isn't rounded. So
   with 6 bits, a paper that wants 248 passes over a table with 247, and gets a new one with 247.
@@ -30,9 +34,10 @@
   paper's lower limit, in a shared table, does count.
 - A paper that misses its tolerance even with a table of its own gets that table and a warning, and
   the run exits with 0 however large the error is.
-- A gray counts as black-only if its source entry has no cyan, magenta or yellow, even if it has no
-  black either, or if it lies between two such entries. In a fitted table, the gray entries on both
-  sides of it lose their colored inks, even if one of them was a rich black.
+- A gray source entry is black-only if black is its only ink. One with no ink is black-only just when
+  the nearest darker gray entry that has any ink is, or there's none. A gray between two black-only
+  entries counts too, as does the one in the open question. In a fitted table, the gray entries on
+  both sides of such a gray lose their colored inks, even if one of them was a rich black.
 - If a source uses ink for white, that's cleared, and the report says "white cleared".
 - If a source uses only black ink for the color black, that amount is kept exactly. A shared table
   has the largest such amount among its papers. Only the table's ink limit can lower it. A paper

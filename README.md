@@ -141,7 +141,8 @@ src/plan.stet):
 - Every amount is one that can be stored in the `--bits` given to this run.
 - White uses no ink.
 - A gray whose source entry uses only black ink still does, as does any gray between two such
-  entries that are neighbors.
+  entries that are neighbors. A gray entry with no ink is one of those if the nearest darker one
+  that has ink is, or there's none.
 - A paper has a pure black if its source uses only black ink for the color black. That color is
   then printed with no other ink.
 - In a new table, pure black is the darkest one among its papers, rounded to the nearest storable

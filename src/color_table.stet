@@ -62,20 +62,26 @@ pub fn ColorTable.grays_around(self, level: u8) -> (Inks, Inks) {
   (@entries[@grid.gray_node(low)], @entries[@grid.gray_node(high)])
 }
 
+fn ColorTable.gray_entry(self, line: Int) -> Inks {
+  require 0 <= line < @grid.levels.size
+  claim never panics
+  claim result == @entry(line, line, line)
+
+  @entries[@grid.gray_node(line)]
+}
+
 // True if the gray entry on this line uses only black ink. One that has no ink goes by the nearest
 // darker one that has some, if there is one.
 spec fn ColorTable.is_black_only_line(self, line: Int) -> Bool {
   require 0 <= line < @grid.levels.size
+  decreases line
 
-  every inked in 0..line + 1 {
-    if every lighter in inked + 1..line + 1 { @entry(lighter, lighter, lighter) == no_ink } {
-      is_black_only(@entry(inked, inked, inked))
-    }
-  }
+  inks = @entry(line, line, line)
+  if inks == no_ink and line > 0 { @is_black_only_line(line - 1) } else { is_black_only(inks) }
 }
 
-// True if this gray has a black-only entry, or lies between two such neighbors. So is one that
-// mixes no ink with a lighter black-only entry, unless that's white, whose ink is cleared.
+// True if this gray has a black-only entry, or lies between two such neighbors, or if it mixes no
+// ink with a lighter black-only entry. White isn't such an entry, since its ink is cleared.
 pub spec fn ColorTable.stores_black_only_gray(self, level: u8) -> Bool {
   levels = @grid.levels
   any low in 0..levels.size, high in 0..levels.size {
@@ -92,6 +98,23 @@ pub fn ColorTable.has_black_only_gray(self, level: u8) -> Bool {
   claim never panics
   claim result == @stores_black_only_gray(level)
 
-  (darker, lighter) = @grays_around(level)
-  is_black_only(darker) and is_black_only(lighter)
+  (low, high) = @grid.lines_around(level)
+  @has_black_only_line(high)
+    and (@has_black_only_line(low) or (@gray_entry(low) == no_ink and @grid.levels[high] < 255))
+}
+
+fn ColorTable.has_black_only_line(self, line: Int) -> Bool {
+  require 0 <= line < @grid.levels.size
+  claim never panics
+  claim terminates
+  claim result == @is_black_only_line(line)
+
+  var inked = line
+  while inked > 0 and @gray_entry(inked) == no_ink {
+    invariant 0 <= inked <= line and @is_black_only_line(inked) == @is_black_only_line(line)
+
+    inked -= 1
+  }
+
+  is_black_only(@gray_entry(inked))
 }

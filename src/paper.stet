@@ -83,7 +83,8 @@ pub fn Paper.worst_error_in(self, reduced: ColorTable) -> u8 {
 pub spec fn Paper.is_protected_by(self, reduced: ColorTable) -> Bool {
   reduced.grays_around(255) == (no_ink, no_ink)
     and every level: u8 {
-      if @source.has_black_only_gray(level) { reduced.has_black_only_gray(level) }
+      (darker, lighter) = reduced.grays_around(level)
+      if @source.has_black_only_gray(level) { is_black_only(darker) and is_black_only(lighter) }
     }
     and every entry in reduced.entries { total(entry) <= @ink_limit }
 }
