@@ -828,3 +828,42 @@ test "a kept table can't tint a gray with no ink that follows black-only ones" w
     )
   })
 }
+
+// It has 204 of each colored ink that a corner of the cube needs, apart from cyan's own corner.
+fn corners(cyan: u8) -> ColorTable {
+  ColorTable {
+    grid: grid_with([]),
+    entries: [
+      [0, 0, 0, 255],
+      [204, 204, 0, 0],
+      [204, 0, 204, 0],
+      [cyan, 0, 0, 0],
+      [0, 204, 204, 0],
+      [0, 204, 0, 0],
+      [0, 0, 204, 0],
+      [0, 0, 0, 0],
+    ],
+  }
+}
+
+test "papers share a stored amount that isn't the nearest to their usual fit" with scenarios {
+  with_papers("gloss,gloss.csv,720,14\nplain,plain.csv,720,30", () => {
+    write_source("gloss", corners(105))
+    write_source("plain", corners(133))
+    expect run_command("in --lines 2 --tables 1 --bits 4 --top 3 -o tables.json") == CommandResult {
+      stdout: """
+        Grid lines: 0 255
+
+        paper  table  ink limit  entries cut  tolerance  worst  mean
+        gloss      1        720            0         14     14  1.75
+        plain      1        720            0         30     14  1.75
+
+        Colors that shift most:
+        paper  shift  rgb        wanted cmyk  printed cmyk
+        gloss     14  0,255,255  105,0,0,0    119,0,0,0
+        plain     14  0,255,255  133,0,0,0    119,0,0,0
+
+        """,
+    }
+  })
+}
