@@ -1,7 +1,7 @@
 import random
 import ./checks
 import ./grid { Color, gray }
-import ./helpers { expect_protected, grid_with, paper_of, random_source }
+import ./helpers { blown_up, expect_protected, grid_with, paper_of, random_source }
 import ./inks { InkLimit }
 
 test "a sampled table protects white, grays and the limit" (
@@ -191,18 +191,62 @@ test "a paper shares a table that has two steps to spare, however the others out
   for paper in group { expect paper.tolerates(reduced) }
 }
 
-test "with fewer bits, a table is the usual one rounded, and protects every paper in it" (
+// Returns a paper that's off the hidden table by another amount at each node, and has two steps
+// to spare in its tolerance.
+fn paper_around(hidden: ColorTable, edit rng: random.Rng) -> Paper {
+  gap = rng.between(2, 14)
+  var moved = copy hidden
+  for edit inks in moved.entries[..hidden.entries.size - 1] {
+    inks = per_ink(ink => u8(Int(inks[ink]) + rng.between(-gap, gap)))
+  }
+
+  paper = paper_of(blown_up(moved, grid_by(rng.between(30, 200), 240)))
+  Paper { ..paper, tolerance: paper.worst_error_in(hidden) + 2 }
+}
+
+test "a table that has two steps to spare is found, however few bits it's stored in" {
+  bits = each(2..=8)
+  var rng = random.new(each(0..20))
+  hidden = ColorTable.filled_by(grid_with([u8(rng.between(60, 200))]), at => {
+    inks = per_ink(_ => u8(rng.between(60, 200)))
+    if at == gray(255) { no_ink } else { storage.stored(inks, 1020, bits) }
+  })
+
+  group = List.filled_by(rng.between(1, 3), _ => paper_around(hidden, edit rng))
+  reduced = fitted(hidden.grid, group, bits)
+  for paper in group { expect paper.tolerates(reduced) }
+}
+
+test "with fewer bits, a table is the usual one rounded, unless that misses and it's closer" (
   dense: [[u8; 2]; 2],
   coarse: u8,
   seeds: [u8; 2],
   ink_limits: [InkLimit; 2],
+  tolerance: u8,
   bits: Bits,
 ) {
-  group = [0, 1].map(at => paper_of(random_source(grid_with(dense[at]), seeds[at]), ink_limits[at]))
+  group = [0, 1][..each(1, 2)].map(at => {
+    paper_of(random_source(grid_with(dense[at]), seeds[at]), ink_limits[at], tolerance)
+  })
+
   (usual, reduced) = (fitted(grid_with([coarse]), group), fitted(grid_with([coarse]), group, bits))
-  limit = min(ink_limits[0], ink_limits[1])
-  expect reduced.entries == usual.entries.map(inks => storage.stored(inks, limit, bits))
+  limit = ink_limits[..group.size].min() else panic("there's a paper")
+  rounded = ColorTable {
+    ..usual,
+    entries: usual.entries.map(inks => storage.stored(inks, limit, bits)),
+  }
+
+  if reduced != rounded {
+    expect not group.all(paper => paper.tolerates(rounded))
+    expect worst_error(group, reduced) < worst_error(group, rounded)
+  }
+
+  expect storage.can_store(reduced.entries, bits)
   for paper in group { expect_protected(paper, reduced) }
+}
+
+fn worst_error(group: [Paper], reduced: ColorTable) -> u8 {
+  group.map(paper => paper.worst_error_in(reduced)).max() else panic("there's a paper")
 }
 
 test "pure black goes to the nearest amount that's within the table's limit" {

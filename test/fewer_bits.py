@@ -18,6 +18,21 @@ def nearest(amount, bits):
     return checker.nearest(amount, checker.storable(bits))
 
 
+def stored(fitted, limit, bits):
+    """Rounds an entry as NOTES.md says."""
+    amounts = checker.storable(bits)
+    entry = [max(each for each in amounts if each <= ink) for ink in fitted]
+    for ink in sorted([3, 0, 1, 2], key=lambda ink: entry[ink] - fitted[ink]):
+        if sum(entry) - entry[ink] + nearest(fitted[ink], bits) <= limit:
+            entry[ink] = nearest(fitted[ink], bits)
+    return entry
+
+
+def excess(group, grid, entries):
+    """Returns the worst error as a share of its paper's tolerance. It's above 1 if that's missed."""
+    return max(checker.shifts_of(p, grid, entries)[0][0] / (p.tolerance + 0.5) for p in group)
+
+
 def check_entry(fitted, entry, limit, bits, seen):
     closest = [nearest(ink, bits) for ink in fitted]
     seen["the nearest amounts are over the limit"] += sum(closest) > limit
@@ -63,8 +78,18 @@ def try_seed(seed, seen):
         names, limit = tuple(table["papers"]), min(paper.limit for paper in group)
         seen["rounding changes a group"] += names not in fitted
         seen["a rounded table is shared"] += len(group) > 1
-        for exact, entry in zip(fitted.get(names, []), table["entries"]):
+        if names not in fitted:
+            continue
+
+        rounded = [stored(exact, limit, bits) for exact in fitted[names]]
+        for exact, entry in zip(fitted[names], rounded):
             check_entry(exact, entry, limit, bits, seen)
+
+        # The table is only another if the rounded one misses a tolerance, and this one is closer.
+        seen["a table is fitted again"] += table["entries"] != rounded
+        if table["entries"] != rounded:
+            was, now = (excess(group, after["grid"], each) for each in (rounded, table["entries"]))
+            assert was > 1 and now < was, (was, now)
 
 
 try_seeds(try_seed, 150)
