@@ -47,7 +47,9 @@
 - An ink limit shrinks cyan, magenta and yellow in proportion, and cuts black only after they're gone.
 - A shared table is fitted within the lowest ink limit of its papers.
 - With `--bits`, a table is fitted as it is without, and then each amount goes to the nearest that
-  the printer can store, or the larger of two. Whether papers can share is judged after that.
+  the printer can store, or the larger of two. If that table is outside a tolerance, the fit starts
+  again with storable amounts alone. The second table is taken only if its worst error, relative to
+  the tolerances, is smaller. Whether papers can share is judged after that.
 - Rule 3 outranks that rounding. If it would put an entry over the table's limit, some amounts go
   down to the next that can be stored. Those with the farthest to fall go up first, each if there's
   room, and ties are in the order black, cyan, magenta, yellow.
@@ -65,7 +67,7 @@
   seconds on four cores, or four times the work of its first start if that's more. It counts work
   and not time, so a slower machine takes longer and finds the same grid.
 - A table is fitted for the least squared error. Some of that is given up for the worst entries only
-  while a paper is over its tolerance, before any rounding for `--bits`.
+  while a paper is over its tolerance.
 - The same input always gives the same output. In the report, tables are numbered from 1 in the order
   of the output file, equal shifts are in order of red, green and blue, and a shift of 0 isn't listed.
 - An output that's a pipe or a device, such as /dev/stdout, is written directly, and before the

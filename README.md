@@ -67,6 +67,8 @@ That prints:
   amounts go down instead, even pure black's.
 - **The rounding counts as error,** so fewer papers may share. With `--bits 4`, these five need a
   table each, and gloss and satin get warnings.
+- **If the rounded table is outside a tolerance, it's fitted again,** with just the amounts that can
+  be stored, and the closer of the two is used. That search may still miss a table that would do.
 
 ## Updating shipped tables
 
@@ -191,8 +193,8 @@ paper's errors between its source entries, or say that a real printer interpolat
 - With `--keep`: refusing bad input, naming every paper that fails and which check, letting a lone
   paper off its tolerance, which table a new paper joins, the order of the tables, and that keeping
   an output with nothing changed writes the same file.
-- With `--bits`: that the grid and the fit are the ones without it, and which amounts go down at the
-  limit.
+- With `--bits`: that the grid is the one without it, that the table is too, once rounded, unless
+  that misses a tolerance and another is closer, and which amounts go down at the limit.
 - Which way a colored ink's share is rounded when the limit cuts it.
 - Saving the file, and that a failed run keeps the last output. If the disk fails or the run is
   killed during the save itself, the file is the old one or the new one, and never a part.
@@ -201,8 +203,8 @@ paper's errors between its source entries, or say that a real printer interpolat
   outside randomness.
 - That papers which can share do, and how good the grid and the entries are. Those come from
   searches that may miss the best answer. So exit code 1 or a warning doesn't show that no tables
-  would do. The fit can miss a table that has a few steps to spare, and more with `--bits`, since it
-  isn't tried again after rounding. The grid search tries many starts, but it may still miss the
+  would do. The fit can miss a table that has a few steps to spare, with `--bits` or without, so a
+  looser tolerance can now and then fail where a tighter one passes. The grid search tries many starts, but it may still miss the
   best grid, and it judges a grid by quick tables that only approximate the fitted ones. Of drawn
   smooth sources of 33 levels that some grid of 4 to 9 lines holds exactly, at least nine in ten
   have to come out with a worst error of 1 or less.

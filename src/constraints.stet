@@ -2,11 +2,12 @@
 import ./grid { Grid }
 import ./inks { InkLimit, Inks, black, is_black_only, limited, total }
 import ./paper { Paper }
+import ./storage { Bits, is_most_within, is_storable, nearest }
 
 pub type Hold = free | black_only | exactly(black: u8)
 
 // The constraints on a table that a group of papers uses. There's a hold for each node.
-pub data Constraints { ink_limit: InkLimit, holds: List<Hold> }
+pub data Constraints { ink_limit: InkLimit, holds: List<Hold>, bits: Bits = 8 }
 
 pub fn Constraints.new(grid: Grid, group: [Paper]) -> Constraints {
   claim result.suit(grid, group)
@@ -61,11 +62,16 @@ spec fn holds_gray(holds: [Hold], grid: Grid, paper: Paper, level: u8) -> Bool {
 }
 
 pub spec fn Constraints.allow(self, node: Int, inks: Inks) -> Bool {
-  total(inks) <= @ink_limit and match @holds[node] {
-    :free => true
-    :black_only => is_black_only(inks)
-    :exactly(amount) => is_black_only(inks) and inks[black] == min(amount, @ink_limit)
-  }
+  total(inks) <= @ink_limit
+    and (every ink in 0..4 { is_storable(inks[ink], @bits) })
+    and match @holds[node] {
+      :free => true
+      :black_only => is_black_only(inks)
+      :exactly(amount) => is_black_only(inks)
+        and inks[black] <= nearest(amount, @bits)
+        and (inks[black] == nearest(amount, @bits)
+          or is_most_within(inks[black], @ink_limit, @bits))
+    }
 }
 
 pub spec fn Constraints.allow_all(self, entries: [Inks]) -> Bool {
@@ -95,5 +101,5 @@ pub fn Constraints.apply(self, node: Int, inks: Inks) -> Inks {
     :exactly(amount) => [0, 0, 0, amount]
   }
 
-  limited(held, @ink_limit)
+  storage.stored(limited(held, @ink_limit), @ink_limit, @bits)
 }

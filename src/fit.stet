@@ -2,7 +2,7 @@
 import ./color_table { ColorTable }
 import ./constraints { Constraints }
 import ./grid { Grid }
-import ./inks { is_black_only, no_ink, per_ink, total }
+import ./inks { per_ink }
 import ./least_squares { Equations }
 import ./paper { Paper, Sample }
 import ./storage { Bits, are_storable }
@@ -26,24 +26,36 @@ fn sampled_within(constraints: Constraints, grid: Grid, paper: Paper) -> ColorTa
 // The search gives up after this many rounds in a row that don't lower the worst error.
 const patience = 40
 
-// Returns a table for these papers to share, or for one to have alone. Only the finished fit is
-// rounded to the amounts that the printer can store.
+// Returns a table for these papers to share, or for one to have alone.
 pub fn fitted(grid: Grid, group: [Paper], bits: Bits = 8) -> ColorTable {
   require group.size > 0
   claim result.grid == grid and are_storable(result.entries, bits)
   claim every paper in group { paper.is_protected_by(result) }
   claim every paper in group { paper.keeps_pure_black(result.entry(0, 0, 0), group, bits) }
 
-  constraints = Constraints.new(grid, group)
-  best = best_within(constraints, grid, group)
-  entries = best.entries.map(inks => storage.stored(inks, constraints.ink_limit, bits))
-  prove every node, inks in entries {
-    total(inks) <= constraints.ink_limit
-      and (if constraints.holds[node] is not :free { is_black_only(inks) })
-      and if constraints.holds[node] == :exactly(0) { inks == no_ink }
-  }
+  best_stored(Constraints { ..Constraints.new(grid, group), bits }, grid, group)
+}
 
-  ColorTable { grid, entries }
+// Fits with 8 bits, and rounds that table to the amounts that the printer can store. If it's then
+// outside a tolerance, it fits again with just those amounts, and takes whichever is closer.
+fn best_stored(constraints: Constraints, grid: Grid, group: [Paper]) -> ColorTable {
+  require constraints.holds.size == grid.node_count()
+  claim result.grid == grid and constraints.allow_all(result.entries)
+
+  if constraints.bits == 8 { return best_within(constraints, grid, group) }
+
+  usual = best_within(Constraints { ..constraints, bits: 8 }, grid, group)
+  entries = List.filled_by(grid.node_count(), node => constraints.apply(node, usual.entries[node]))
+  rounded = ColorTable { grid, entries }
+  excess = excess_in(rounded, group)
+  if excess < 1.0 { return rounded }
+
+  again = best_within(constraints, grid, group)
+  if excess_in(again, group) < excess { again } else { rounded }
+}
+
+fn excess_in(reduced: ColorTable, group: [Paper]) -> F64 {
+  worst_excess(group, group.map(paper => paper.errors_in(reduced)))
 }
 
 // It starts with the table that's closest on average. While that's outside a tolerance, each round

@@ -2,7 +2,7 @@ import random
 import ./checks
 import ./grid { Color, gray }
 import ./helpers { blown_up, expect_protected, grid_with, paper_of, random_source }
-import ./inks { InkLimit }
+import ./inks { InkLimit, no_ink }
 
 test "a sampled table protects white, grays and the limit" (
   dense: [u8; 4],

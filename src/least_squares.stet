@@ -1,8 +1,9 @@
-// Finds whole-number entries whose interpolated inks are close to a set of weighted samples.
+// Finds storable entries whose interpolated inks are close to a set of weighted samples.
 import ./constraints { Constraints }
 import ./grid { Grid }
 import ./inks { InkLimit, Inks, per_ink, total }
 import ./paper { Sample }
+import ./storage { Bits, is_storable, rounded_down, rounded_up }
 
 // One number for each ink.
 pub type PerInk = [F64; 4]
@@ -65,8 +66,8 @@ pub fn Equations.relax(self, constraints: Constraints, edit entries: [Inks]) {
       ideal = @ideal(node, entries)
       stiffness = @rows[node].links[0]
       best = match constraints.holds[node] {
-        :free => nearest_within(ideal, stiffness, constraints.ink_limit)
-        :black_only | :exactly(_) => constraints.apply(node, rounded(ideal))
+        :free => nearest_within(ideal, stiffness, constraints.ink_limit, constraints.bits)
+        :black_only | :exactly(_) => constraints.apply(node, rounded(ideal, constraints.bits))
       }
 
       if best != entries[node] { has_changed = true }
@@ -98,25 +99,33 @@ fn Equations.ideal(self, node: Int, entries: [Inks]) -> PerInk {
   pull
 }
 
-// An ideal amount can overshoot what the printer can store, so it's clamped.
-fn rounded(ideal: PerInk) -> Inks {
-  per_ink(ink => u8(ideal[ink].round().to_int_clamped(0, 255)))
+// Returns the nearest storable amounts. An ideal one can overshoot them all, so it's clamped.
+fn rounded(ideal: PerInk, bits: Bits) -> Inks {
+  per_ink(ink => {
+    below = rounded_down(u8(ideal[ink].floor().to_int_clamped(0, 255)), bits)
+    above = rounded_up(u8(ideal[ink].ceil().to_int_clamped(0, 255)), bits)
+    if ideal[ink] - F64(below) < F64(above) - ideal[ink] { below } else { above }
+  })
 }
 
-// Returns the inks within the limit that have the least sum of stiffness * (amount - ideal)^2.
-// That's convex in each ink, so it's enough to keep taking away the step that costs least.
-fn nearest_within(ideal: PerInk, stiffness: PerInk, limit: InkLimit) -> Inks {
+// Returns the storable inks within the limit that have the least sum of
+// stiffness * (amount - ideal)^2. That's convex in each ink, so it's enough to keep taking away the
+// step that costs least for its size. Where the steps differ in size, the answer is only close.
+fn nearest_within(ideal: PerInk, stiffness: PerInk, limit: InkLimit, bits: Bits) -> Inks {
   claim total(result) <= limit
+  claim every ink in 0..4 { is_storable(result[ink], bits) }
 
-  var inks = rounded(ideal)
+  var inks = rounded(ideal, bits)
   while total(inks) > limit {
     var cheapest = 0, least_cost = F64.infinity()
     for ink in 0..4 {
-      cost = stiffness[ink] * (ideal[ink] - F64(inks[ink]) + 0.5)
-      if inks[ink] > 0 and cost < least_cost { (cheapest, least_cost) = (ink, cost) }
+      if inks[ink] == 0 { continue }
+      step = inks[ink] - rounded_down(inks[ink] - 1, bits)
+      cost = stiffness[ink] * (ideal[ink] - F64(inks[ink]) + F64(step) / 2.0)
+      if cost < least_cost { (cheapest, least_cost) = (ink, cost) }
     }
 
-    inks[cheapest] -= 1
+    inks[cheapest] = rounded_down(inks[cheapest] - 1, bits)
   }
 
   inks

@@ -7,14 +7,16 @@ type Small = Int where 0 <= it <= 6
 test "the nearest inks within a limit are as near as any" (
   thirds: [Small; 4],
   weights: [Small; 4],
-  limit: Small,
+  steps: Small,
 ) {
-  ideal = per_ink(ink => F64(thirds[ink] * 2 - 2) / 3.0)
+  (bits, step): (Bits, Int) = each((8, 1), (4, 17))
+  ideal = per_ink(ink => F64(step * (thirds[ink] * 2 - 2)) / 3.0)
   stiffness = per_ink(ink => F64(weights[ink] + 1))
-  found = nearest_within(ideal, stiffness, limit)
+  limit = steps * step + step / 2
+  found = nearest_within(ideal, stiffness, limit, bits)
   expect total(found) <= limit
   for code in 0..625 {
-    other = [u8(code % 5), u8(code / 5 % 5), u8(code / 25 % 5), u8(code / 125)]
+    other = per_ink(ink => u8(code / 5.pow(ink) % 5 * step))
     if total(other) > limit { continue }
     expect cost_of(found, ideal, stiffness) <= cost_of(other, ideal, stiffness) + 1e-9
   }

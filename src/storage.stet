@@ -40,6 +40,8 @@ fn amounts_around(amount: u8, bits: Bits) -> (u8, u8) {
     }
   }
 
+  if bits == 8 { return (amount, amount) }  // The searches ask this millions of times.
+
   last = (1 << bits) - 1  // The printer's steps run from 0 for no ink to this for solid.
   step = Int(amount) * last / 255
   (below, above) = ((255 * step + last / 2) / last, (255 * (step + 1) + last / 2) / last)
@@ -57,7 +59,9 @@ fn amounts_around(amount: u8, bits: Bits) -> (u8, u8) {
   if amount == below or amount == above { (amount, amount) } else { (u8(below), u8(above)) }
 }
 
-fn rounded_down(amount: u8, bits: Bits) -> u8 { amounts_around(amount, bits).0 }
+pub fn rounded_down(amount: u8, bits: Bits) -> u8 { amounts_around(amount, bits).0 }
+
+pub fn rounded_up(amount: u8, bits: Bits) -> u8 { amounts_around(amount, bits).1 }
 
 // Of two storable amounts that are equally near, it returns the larger.
 pub fn nearest(amount: u8, bits: Bits) -> u8 {
