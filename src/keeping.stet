@@ -65,7 +65,7 @@ pub fn kept_tables(papers: [Paper], update: Update, bits: Bits) -> List<KeptTabl
 
   claim if succeeds {
     every each in result, at in each.group {
-      update.keeps(papers[at].name) or papers[at].is_black_enough_with(each.reduced)
+      update.keeps(papers[at].name) or papers[at].is_black_enough_with(each.reduced, bits)
     }
   }
 
@@ -90,7 +90,7 @@ pub fn kept_tables(papers: [Paper], update: Update, bits: Bits) -> List<KeptTabl
     each.suits(papers) and are_storable(each.reduced.entries, bits)
   }
 
-  with_new_papers(papers, update, kept)
+  with_new_papers(papers, update, kept, bits)
 }
 
 fn still_used(papers: [Paper], update: Update) -> List<KeptTable> {
@@ -132,7 +132,12 @@ fn KeptTable.misfits(self, papers: [Paper], bits: Bits) -> List<Misfit> {
   })
 }
 
-fn with_new_papers(papers: [Paper], update: Update, kept: [KeptTable]) -> List<KeptTable> {
+fn with_new_papers(
+  papers: [Paper],
+  update: Update,
+  kept: [KeptTable],
+  bits: Bits,
+) -> List<KeptTable> {
   proved require every each in kept { each.suits(papers) }
   claim result.size == kept.size
   claim every position, each in result {
@@ -140,7 +145,7 @@ fn with_new_papers(papers: [Paper], update: Update, kept: [KeptTable]) -> List<K
       and each.suits(papers)
       and (every at in kept[position].group { each.group.has(at) })
       and every at in each.group {
-        kept[position].group.has(at) or papers[at].is_black_enough_with(each.reduced)
+        kept[position].group.has(at) or papers[at].is_black_enough_with(each.reduced, bits)
       }
   }
 
@@ -150,7 +155,7 @@ fn with_new_papers(papers: [Paper], update: Update, kept: [KeptTable]) -> List<K
   })
 
   choices = papers.map(paper => {
-    if update.keeps(paper.name) { none } else { best_table(paper, kept, open) }
+    if update.keeps(paper.name) { none } else { best_table(paper, kept, open, bits) }
   })
 
   prove every position in open {
@@ -161,7 +166,7 @@ fn with_new_papers(papers: [Paper], update: Update, kept: [KeptTable]) -> List<K
 
   prove every at, choice in choices {
     if choice is some(position) {
-      open.has(position) and may_join(papers[at], kept[position].reduced)
+      open.has(position) and may_join(papers[at], kept[position].reduced, bits)
     }
   }
 
@@ -185,22 +190,24 @@ fn joined(group: Group, choices: [Int?], position: Int) -> Group {
 }
 
 // Of equally good tables, it returns the earliest.
-fn best_table(paper: Paper, kept: [KeptTable], open: [Int]) -> Int? {
+fn best_table(paper: Paper, kept: [KeptTable], open: [Int], bits: Bits) -> Int? {
   claim if result is some(position) {
-    0 <= position < kept.size and open.has(position) and may_join(paper, kept[position].reduced)
+    0 <= position < kept.size
+      and open.has(position)
+      and may_join(paper, kept[position].reduced, bits)
   }
 
   open
-    .filter(position => can_join(paper, kept[position].reduced))
+    .filter(position => can_join(paper, kept[position].reduced, bits))
     .min_by(position => paper.worst_error_in(kept[position].reduced))
 }
 
-spec fn may_join(paper: Paper, reduced: ColorTable) -> Bool {
-  passes(paper, reduced) and paper.is_black_enough_with(reduced)
+spec fn may_join(paper: Paper, reduced: ColorTable, bits: Bits) -> Bool {
+  passes(paper, reduced) and paper.is_black_enough_with(reduced, bits)
 }
 
-fn can_join(paper: Paper, reduced: ColorTable) -> Bool {
-  claim result == may_join(paper, reduced)
+fn can_join(paper: Paper, reduced: ColorTable, bits: Bits) -> Bool {
+  claim result == may_join(paper, reduced, bits)
 
   proof entries_print_exactly(paper.source, 0, 0, 0)
   is_lighter = reduced.lookup(gray(0))[black] < paper.wanted(gray(0))[black]

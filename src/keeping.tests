@@ -1,6 +1,6 @@
 // These go through `plan.make`, to see where each paper ends up.
 import ./grid { white }
-import ./helpers { grid_with, paper_of }
+import ./helpers { grid_with, paper_of, random_source }
 import ./inks { InkLimit, Inks, no_ink }
 import ./plan { Plan, Printer, TooFewTables }
 import ./shipped { Shipped, ShippedTable }
@@ -156,10 +156,25 @@ test "a freed table may have any amounts, and only new tables are rounded" {
   expect chosen.table_of == [1, 0, 0] and chosen.tables == [cyan(51), cyan(102)]
 }
 
-test "the pure black that a new paper wants isn't rounded" {
+test "the pure black that a new paper wants is rounded as in a table of its own" {
   shipped = flat([0, 0, 0, 247])
-  (amount, position): (u8, Int) = each((247, 0), (248, 1))
+  (amount, position): (u8, Int) = each((247, 0), (248, 0), (249, 1))
   papers = [paper_of(shipped, name: "a"), paper_of(flat([0, 0, 0, amount]), 1020, 9, "new")]
   chosen = updated(papers, [shipping("a", shipped)], bits: 6)
-  expect chosen.table_of == [0, position] and chosen.tables[position] == shipped
+  expect chosen.table_of == [0, position] and chosen.tables[0] == shipped
+}
+
+test "a paper joins its twin's kept table, whatever was rounded or cut in that" (
+  inner: u8,
+  seed: u8,
+  solid: u8,
+  ink_limit: u8,
+  bits: Bits,
+) {
+  var source = random_source(grid_with([inner]), seed)
+  source.entries[0] = [0, 0, 0, solid]
+  paper = paper_of(source, each(Int(ink_limit), 1020), tolerance: 255, name: "a")
+  shipped = plan.make([paper], Printer { lines: 2, max_tables: 1, bits }).tables[0]
+  twins = [paper, Paper { ..paper, name: "twin" }]
+  expect updated(twins, [shipping("a", shipped)], bits: bits).table_of == [0, 0]
 }

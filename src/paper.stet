@@ -4,7 +4,7 @@ import ./color_table { ColorTable, gray_prints_as_stored }
 import ./grid { Color, gray, node_has_lines, white }
 import ./inks { InkLimit, Inks, black, difference, is_black_only, limited, no_ink, total }
 import ./interpolation
-import ./storage { Bits, is_most_within, nearest }
+import ./storage { Bits, is_most_within, is_storable, nearest }
 
 pub data Paper {
   name: Text,
@@ -134,12 +134,16 @@ pub spec fn Paper.keeps_pure_black(self, inks: Inks, group: [Paper], bits: Bits)
     }
 }
 
-// The rule for pure black, for a new paper that joins a kept table.
-pub spec fn Paper.is_black_enough_with(self, reduced: ColorTable) -> Bool {
+// The rule for pure black, for a new paper that joins a kept table. That has to be as dark as a
+// table of its own, which has the nearest storable amount or else the most within its limit.
+pub spec fn Paper.is_black_enough_with(self, reduced: ColorTable, bits: Bits) -> Bool {
   opaque
 
   amount = @pure_black() else return true
-  interpolation.printed(reduced, gray(0), black) >= min(amount, @ink_limit)
+  printed = interpolation.printed(reduced, gray(0), black)
+  printed >= nearest(amount, bits) or every other: u8 {
+    if is_storable(other, bits) and other <= @ink_limit { printed >= other }
+  }
 }
 
 // The rule for tolerances, which covers every source entry.

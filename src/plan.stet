@@ -92,12 +92,12 @@ pub fn make(papers: [Paper], printer: Printer, update: Update? = none) -> Plan u
     }
   }
 
-  // In a kept table, a new paper's pure black is no lighter than it wants.
+  // In a kept table, a new paper's pure black is no lighter than in a table of its own.
   claim if succeeds and update is some(asked) {
     every at, paper in papers {
       position = result.table_of[at]
       if result.keeps_table(position, papers, update) and not asked.keeps(paper.name) {
-        paper.is_black_enough_with(result.tables[position])
+        paper.is_black_enough_with(result.tables[position], printer.bits)
       }
     }
   }

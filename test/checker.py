@@ -83,6 +83,12 @@ def pure_blacks(group):
     return [paper.source[BLACK][3] for paper in group if is_black_only(paper.source[BLACK])]
 
 
+def fitted_black(group, bits):
+    """Returns the pure black of a table that's fitted for these papers."""
+    limit = min(paper.limit for paper in group)
+    return nearest(max(pure_blacks(group)), [each for each in storable(bits) if each <= limit])
+
+
 def read_papers(folder):
     def rows(name):
         with open(f"{folder}/{name}") as file:
@@ -118,8 +124,7 @@ def check_table(grid, entries, group, bits, is_kept):
 
     assert printed(grid, entries, WHITE) == NO_INK
     if pure_blacks(group) and not is_kept:
-        black = nearest(max(pure_blacks(group)), [each for each in amounts if each <= limit])
-        assert printed(grid, entries, BLACK) == [0, 0, 0, black]
+        assert printed(grid, entries, BLACK) == [0, 0, 0, fitted_black(group, bits)]
     for level in set().union(*map(black_only_grays, group)):
         assert is_black_only(printed(grid, entries, [level] * 3)), level
 

@@ -28,9 +28,10 @@ def failed_checks(paper, grid, entries, bits):
     return [check for check in passes if not passes[check]]
 
 
-def is_too_light(paper, grid, entries):
-    wanted = checker.wanted(BLACK, paper.source[BLACK], paper.limit)
-    return bool(pure_blacks([paper])) and printed(grid, entries, BLACK)[3] < wanted[3]
+def is_too_light(paper, grid, entries, bits):
+    if not pure_blacks([paper]):
+        return False
+    return printed(grid, entries, BLACK)[3] < checker.fitted_black([paper], bits)
 
 
 def model(papers, shipped, redo, bits, seen):
@@ -52,7 +53,7 @@ def model(papers, shipped, redo, bits, seen):
     staying = [name for table in kept for name in table["papers"]]
     for paper in [] if refused else [paper for paper in papers if paper.name not in staying]:
         passing = [t for t in joinable if not failed_checks(paper, grid, t["entries"], bits)]
-        choices = [each for each in passing if not is_too_light(paper, grid, each["entries"])]
+        choices = [t for t in passing if not is_too_light(paper, grid, t["entries"], bits)]
         seen["a lighter black keeps a paper out"] += choices != passing
         seen["a new paper has a choice of tables"] += len(choices) > 1
         if choices:
