@@ -5,9 +5,6 @@
   between those last two entries count as black-only? They do, though the blank entry doesn't: the
   source prints them with black alone, so rule 2 covers them. They don't if the last entry is white,
   since its ink is cleared.
-- With `--bits`, should a new paper join a kept table whose pure black is what its own would round
-  down to? Today it doesn't, since it has to get no less than it wants, and that isn't rounded. So
-  with 6 bits, a paper that wants 248 passes over a table with 247, and gets a new one with 247.
 
 ## Rules that must always hold
 1. White uses no ink, on any paper.
@@ -78,8 +75,8 @@
 - A kept table's grays are checked by what they print, so a trace of color that rounds away passes.
 - A kept paper that's refused is named with the first check that it fails, in the order bits, white,
   grays, limit, tolerance. That refusal comes before one for too few tables.
-- A new paper's pure black is compared after its own ink limit is applied. A redone paper is new in
-  every way, so it may join the table that it had, if another paper keeps that.
+- A redone paper is new in every way, so it may join the table that it had, if another paper keeps
+  that.
 - Papers are matched to the kept file by their exact names, so a renamed one is dropped and new.
 - The kept file may be laid out in any way. A field that the output doesn't have, a field that's
   given twice and a number written as 3.0 are refused. A table that names no paper is freed.

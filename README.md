@@ -108,8 +108,9 @@ its source entries.
   paper joins it. A kept table is never rounded, so its papers have to be redone if it has an amount
   that can't be stored with `--bits`. The file doesn't record the bits, so pass them on each update.
 - **Any other paper is new.** It joins a kept table that passes those checks for it, and prints its
-  pure black no lighter than it wants. Of several, it takes the one with its smallest worst error,
-  and then the earliest. The papers that are left get new tables, on the kept grid.
+  pure black no lighter than a table of its own would, after its limit and the rounding. Of several,
+  it takes the one with its smallest worst error, and then the earliest. The papers that are left
+  get new tables, on the kept grid.
 - **Kept tables come first,** in their old order, and count toward `--tables` and "They fit in N". A
   table with no kept paper is freed, so the later ones move up.
 
@@ -150,7 +151,8 @@ src/plan.stet):
 - In a new table, pure black is the darkest one among its papers, rounded to the nearest storable
   amount. If that's over any of their ink limits, it's the most that can be stored within them all.
   With few bits, that can be no ink.
-- A new paper that joins a kept table gets a pure black no lighter than it wants.
+- A new paper that joins a kept table gets a pure black no lighter than a table of its own would
+  store.
 - Every stored entry is four whole numbers, within the ink limit of each paper that uses it. No
   color between the entries is more than 2 over that limit.
 - All the tables have one grid, of `--lines` lines.

@@ -6,7 +6,7 @@ import ./grouping { Group }
 import ./inks { black }
 import ./paper { Paper }
 import ./shipped { Update }
-import ./storage { Bits, are_storable }
+import ./storage { Bits, are_storable, is_most_within, nearest }
 
 pub data KeptTable { reduced: ColorTable, group: Group }
 
@@ -210,7 +210,13 @@ fn can_join(paper: Paper, reduced: ColorTable, bits: Bits) -> Bool {
   claim result == may_join(paper, reduced, bits)
 
   proof entries_print_exactly(paper.source, 0, 0, 0)
-  is_lighter = reduced.lookup(gray(0))[black] < paper.wanted(gray(0))[black]
+  own = storage.stored(paper.wanted(gray(0)), paper.ink_limit, bits)
+  prove if paper.pure_black() is some(amount) {
+    own[black] <= nearest(amount, bits)
+      and (own[black] == nearest(amount, bits) or is_most_within(own[black], paper.ink_limit, bits))
+  }
+
+  is_lighter = reduced.lookup(gray(0))[black] < own[black]
   if paper.source.has_black_only_gray(0) and is_lighter { return false }
   checks.first_failed(paper, reduced) is none
 }
