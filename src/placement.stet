@@ -14,10 +14,9 @@ const max_restarts = 60
 // itself can't be the limit, since the same input has to give the same grid.
 const min_budget = 400_000_000
 
-// Starts with evenly spaced lines, and moves them to where the errors are worst. Moving one line at
-// a time often stops at a poor grid, so it then scatters some of the best grid's lines and starts
-// again, for as long as the budget lasts.
-//
+// No search goes on past this many, which take 30 to 60 seconds.
+const max_budget = 6_000_000_000
+
 // Thousands of grids are tried, so a large source is stood in for by a draw of `max_probes`
 // entries. The default is enough for all of a source with 33 levels.
 pub fn choose_grid(papers: [Paper], count: LineCount, max_probes: Size = 40_000) -> Grid {
@@ -30,21 +29,7 @@ pub fn choose_grid(papers: [Paper], count: LineCount, max_probes: Size = 40_000)
     probes: papers.map(each => probes_of(each, max_probes)),
   }
 
-  var best = search.improved(spread(candidates, count))
-  if count == 2 or count == candidates.size { return Grid.new(best) }  // There's no other grid.
-
-  // An input so large that one start uses up the usual budget still gets a few more.
-  search.budget = max(min_budget, 4 * search.work)
-  var rng = random.new(1)
-  for _ in 0..max_restarts {
-    if search.is_spent() or search.cost_of(best) == 0.0 { break }
-    found = search.improved(scattered(best, candidates, edit rng))
-
-    // The best grid is scored again, since there may be more probes now.
-    if search.cost_of(found) < search.cost_of(best) { best = found }
-  }
-
-  Grid.new(best)
+  Grid.new(search.best_levels(count))
 }
 
 // Draws new places for a run of neighboring inner lines, which may be all of them.
@@ -66,8 +51,32 @@ type Search {
   work: Int = 0,               // About how many lookups it has done.
   budget: Int? = none,
 }
+  claim @budget is some(most) and most <= max_budget
 
 fn Search.is_spent(self) -> Bool { @budget is some(most) and @work >= most }
+
+// Starts with evenly spaced lines, and moves them to where the errors are worst. Moving one line at
+// a time often stops at a poor grid, so it then scatters some of the best grid's lines and starts
+// again, for as long as the budget lasts.
+fn Search.best_levels(edit self, count: LineCount) -> List<u8> {
+  claim result.size == count
+
+  var best = @improved(spread(@candidates, count))
+  if count == 2 or count == @candidates.size { return best }  // There's no other grid.
+
+  // An input so large that one start uses up the usual budget still gets a few more.
+  @budget = max(min_budget, 4 * @work)
+  var rng = random.new(1)
+  for _ in 0..max_restarts {
+    if @is_spent() or @cost_of(best) == 0.0 { break }
+    found = @improved(scattered(best, @candidates, edit rng))
+
+    // The best grid is scored again, since there may be more probes now.
+    if @cost_of(found) < @cost_of(best) { best = found }
+  }
+
+  best
+}
 
 // Moves these lines until they settle. The probes may miss the worst entries, so those join them
 // each time that it does, until they have them.

@@ -128,3 +128,23 @@ test "where no grid is exact, small sources get the best of all the grids" {
     if inner.size == count - 2 { expect chosen <= badness(grid_with(inner), papers) }
   }
 }
+
+test "a search ends within one move of its budget, wherever that runs out" (
+  seed: u8,
+  count: FewLines,
+  thousands: u8,
+) {
+  var rng = random.new(seed)
+  dense = evenly_spaced(11)
+  papers = List.filled_by(rng.between(1, 2), _ => paper_of(smooth_table(dense, edit rng)))
+  budget = 1000 * Int(thousands)
+  probes = papers.map(paper => probes_of(paper, 200))
+  var search = Search { papers, candidates: dense.levels, probes, budget }
+  expect search.best_levels(count).size == count
+
+  // A move scores a grid for each level. A few more are scored to finish, each with three cores
+  // idle.
+  one_grid = search.probes.sum(drawn => drawn.size + count.pow(3) + 256)
+  expect search.work
+    <= budget + (dense.levels.size + 20) * one_grid + 3 * papers.size * dense.node_count()
+}
