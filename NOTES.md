@@ -61,8 +61,9 @@
   are at levels that some source has, unless the printer takes more lines than that. With `--keep`,
   it's the kept file's grid, even if no paper is kept.
 - The grid search starts again up to 60 times, and stops at a grid that's exact. It may use a few
-  seconds on four cores, or four times the work of its first start if that's more. It counts work
-  and not time, so a slower machine takes longer and finds the same grid.
+  seconds on four cores, or four times the work of its first start if that's more. After about a
+  minute's work it takes the best grid so far, even in its first start. It counts work and not time,
+  so a slower machine takes longer and finds the same grid.
 - A table is fitted for the least squared error. Some of that is given up for the worst entries only
   while a paper is over its tolerance.
 - The same input always gives the same output. In the report, tables are numbered from 1 in the order

@@ -14,7 +14,8 @@ const max_restarts = 60
 // itself can't be the limit, since the same input has to give the same grid.
 const min_budget = 400_000_000
 
-// No search goes on past this many, which take 30 to 60 seconds.
+// Even the first start stops at this many. They take from half a minute, with the smallest tables,
+// to a minute.
 const max_budget = 6_000_000_000
 
 // Thousands of grids are tried, so a large source is stood in for by a draw of `max_probes`
@@ -49,11 +50,11 @@ type Search {
   candidates: [u8],
   probes: List<List<Sample>>,  // For each paper, the source entries that a grid is scored by.
   work: Int = 0,               // About how many lookups it has done.
-  budget: Int? = none,
+  budget: Int = max_budget,
 }
-  claim @budget is some(most) and most <= max_budget
+  claim @budget <= max_budget
 
-fn Search.is_spent(self) -> Bool { @budget is some(most) and @work >= most }
+fn Search.is_spent(self) -> Bool { @work >= @budget }
 
 // Starts with evenly spaced lines, and moves them to where the errors are worst. Moving one line at
 // a time often stops at a poor grid, so it then scatters some of the best grid's lines and starts
@@ -64,8 +65,8 @@ fn Search.best_levels(edit self, count: LineCount) -> List<u8> {
   var best = @improved(spread(@candidates, count))
   if count == 2 or count == @candidates.size { return best }  // There's no other grid.
 
-  // An input so large that one start uses up the usual budget still gets a few more.
-  @budget = max(min_budget, 4 * @work)
+  // An input so large that one start uses up the usual budget may still get a few more.
+  @budget = min(@budget, max(min_budget, 4 * @work))
   var rng = random.new(1)
   for _ in 0..max_restarts {
     if @is_spent() or @cost_of(best) == 0.0 { break }
