@@ -308,7 +308,8 @@ fn split_all(grid: Grid, papers: [Paper], allowed: Int, bits: Bits) -> List<Grou
   claim if result is some(groups) { groups.size <= allowed }
 
   // Most pairs are plainly too different, which is much quicker to see than that a fit fails.
-  clashes = parallel.map(papers, paper => papers.map(other => paper.clashes_with(other)))
+  clashes =
+    parallel.map(papers, paper => papers.map(other => paper.clashes_with(other, grid, bits)))
   var search = grouping.Search.new(papers.size)
   groups = try search.split(allowed, group => {
     not group.any(a => group.any(b => clashes[a][b]))
