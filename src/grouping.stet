@@ -1,120 +1,114 @@
 // Splits papers into groups that can each share a table. Papers are just numbers here.
-import parallel
 
 // Its papers are in rising order.
 pub type Group = List<Int>
 
-// Trying a group means fitting a table, so the search remembers the answers.
-pub type Search { paper_count: Size, verdicts: Map<Group, Bool>, refused: List<Group> }
+// Some papers have been put in groups, and others are waiting. The quick pass only ever takes its
+// first choice.
+data Way { groups: List<Group>, waiting: List<Int>, is_quick: Bool }
 
-pub fn Search.new(paper_count: Size) -> Search {
-  Search { paper_count, verdicts: Map(), refused: [] }
+// Looks for at most `max_groups` groups that have each paper once. Trying a group means fitting a
+// table, so the search stops to ask its caller which of `questions` can share. A paper may always
+// be alone. It takes for granted that adding a paper to a group that fails doesn't make it pass.
+//
+// Trying every split of all the papers would take too long. So that's only done for the awkward
+// ones, which a quick pass has been stuck on. If even they can't be split, nor can the whole set.
+pub type Search {
+  paper_count: Size,
+  max_groups: Int,
+  pub readonly questions: List<Group>,
+  pub readonly found: List<Group>? = none,  // It stays none if there's no such split.
+  ways: List<Way>,                          // Those that are left to try, with the next one last.
+  awkward: List<Int> = [],
+  verdicts: Map<Group, Bool> = Map(),
+  refused: List<Group> = [],
 }
 
-// Returns at most `max_groups` groups that have each paper once, or none if there's no such split.
-// A group of several passes `is_tolerated`, and a paper may always be alone. It takes for granted
-// that adding a paper to a group that fails doesn't make it pass.
-pub fn Search.split(
-  edit self,
-  max_groups: Int,
-  is_tolerated: pure fn(Group) -> Bool,
-) -> List<Group>? {
-  everyone = List.filled_by(@paper_count, paper => paper)
-
+pub fn Search.new(paper_count: Size, max_groups: Int) -> Search {
   // One fit rules out every group for a paper that fails even when it's alone.
-  @try_groups(everyone.map(paper => [paper]), is_tolerated)
-
-  // Trying every split of all the papers would take too long. So that's only done for the ones that
-  // a quick pass has been stuck on. If even they can't be split, nor can the whole set.
-  var awkward = List<Int>()
-  loop {
-    var groups = try @place_any_way(awkward, [], max_groups, is_tolerated)
-    others = everyone.filter(paper => not awkward.has(paper))
-    stuck =
-      @place_quickly(others, edit groups, max_groups, is_tolerated) else return groups.sorted()
-    awkward.push(stuck)
+  questions: List<Group> = List.filled_by(paper_count, paper => [paper])
+  Search {
+    paper_count,
+    max_groups,
+    questions,
+    ways: [Way { groups: [], waiting: [], is_quick: false }],
   }
 }
 
-// Puts each paper in the first group that takes it, or else in a new one. Returns the paper that
-// it's stuck on, if it runs out of groups.
-fn Search.place_quickly(
-  edit self,
-  take papers: List<Int>,
-  edit groups: List<Group>,
-  max_groups: Int,
-  is_tolerated: pure fn(Group) -> Bool,
-) -> Int? {
-  var waiting = papers
-  while @most_constrained(waiting, groups, is_tolerated) is some(next) {
-    if @openings(groups, next).first() is some(at) {
-      groups[at] = joined(groups[at], next)
-    } else if groups.size < max_groups {
-      groups.push([next])
-    } else {
-      return next
+pub fn Search.is_over(self) -> Bool { @ways.is_empty() }
+
+// Takes an answer for each question, and goes on until it has more or is over.
+pub fn Search.answered(take self, answers: [Bool]) -> Search {
+  require answers.size == @questions.size
+
+  for at, group in @questions {
+    @verdicts[group] = answers[at]
+    if not answers[at] { @refused.push(group) }
+  }
+
+  while @ways.pop() is some(way) {
+    @ask_about(way.waiting.flat_map(paper => way.groups.map(group => joined(group, paper))))
+    if not @questions.is_empty() {
+      @ways.push(way)
+      break
     }
 
-    waiting.retain(paper => paper != next)
+    @follow(way)
   }
 
-  none
+  self
 }
 
-// Tries every way to add the waiting papers to these groups, and returns the first that works.
-fn Search.place_any_way(
-  edit self,
-  waiting: [Int],
-  groups: [Group],
-  max_groups: Int,
-  is_tolerated: pure fn(Group) -> Bool,
-) -> List<Group>? {
-  next = @most_constrained(waiting, groups, is_tolerated) else return copy groups
-  others = waiting.filter(paper => paper != next)
-  for at in @openings(groups, next) {
-    var grown = copy groups
-    grown[at] = joined(groups[at], next)
-    if @place_any_way(others, grown, max_groups, is_tolerated) is some(found) { return found }
-  }
-
-  if groups.size >= max_groups { return none }
-  @place_any_way(others, groups + [[next]], max_groups, is_tolerated)
-}
-
-// Returns the waiting paper that has the fewest groups to join, so that a dead end shows early.
-fn Search.most_constrained(
-  edit self,
-  waiting: [Int],
-  groups: [Group],
-  is_tolerated: pure fn(Group) -> Bool,
-) -> Int? {
-  @try_groups(waiting.flat_map(paper => groups.map(group => joined(group, paper))), is_tolerated)
-  waiting.min_by(paper => @openings(groups, paper).size)
-}
-
-// Returns the positions of the groups that this paper can join.
-fn Search.openings(self, groups: [Group], paper: Int) -> List<Int> {
-  List.filled_by(groups.size, at => at).filter(at => {
-    @verdicts.get(joined(groups[at], paper)) else panic("`most_constrained` has tried it")
-  })
-}
-
-fn joined(group: Group, paper: Int) -> Group { (group + [paper]).sorted() }
-
-// Finds a verdict for each of these groups that has none yet.
-fn Search.try_groups(edit self, groups: [Group], is_tolerated: pure fn(Group) -> Bool) {
-  var untried = List<Group>()
+// Makes questions of the groups that have no verdict yet, and have no part that was refused.
+fn Search.ask_about(edit self, groups: [Group]) {
+  @questions.clear()
   for group in groups {
     if @verdicts.has(group) { continue }
     if @refused.any(part => part.all(paper => group.has(paper))) {
       @verdicts[group] = false
     } else {
-      untried.push(group)
+      @questions.push(group)
     }
   }
+}
 
-  for at, verdict in parallel.map(untried, group => is_tolerated(group)) {
-    @verdicts[untried[at]] = verdict
-    if not verdict { @refused.push(untried[at]) }
+// Places the waiting paper that has the fewest groups to join, so that a dead end shows early.
+fn Search.follow(edit self, way: Way) {
+  next = way.waiting.min_by(paper => @openings(way.groups, paper).size) else return @finish(way)
+  var choices = @openings(way.groups, next).map(at => {
+    var grown = copy way.groups
+    grown[at] = joined(grown[at], next)
+    grown
+  })
+
+  if way.groups.size < @max_groups { choices.push(way.groups + [[next]]) }
+  waiting = way.waiting.filter(paper => paper != next)
+  if not way.is_quick {
+    for groups in reverse choices { @ways.push(Way { groups, waiting, is_quick: false }) }
+  } else if choices.first() is some(groups) {
+    @ways = [Way { groups, waiting, is_quick: true }]
+  } else {
+    @awkward.push(next)
+    @ways = [Way { groups: [], waiting: @awkward, is_quick: false }]
   }
 }
+
+// No paper is waiting. If it's the awkward ones that have been placed, the quick pass comes next.
+fn Search.finish(edit self, way: Way) {
+  if way.is_quick {
+    @found = way.groups.sorted()
+    return
+  }
+
+  waiting = List.filled_by(@paper_count, paper => paper).filter(paper => not @awkward.has(paper))
+  @ways = [Way { groups: way.groups, waiting, is_quick: true }]
+}
+
+// Returns the positions of the groups that this paper can join.
+fn Search.openings(self, groups: [Group], paper: Int) -> List<Int> {
+  List.filled_by(groups.size, at => at).filter(at => {
+    @verdicts.get(joined(groups[at], paper)) else panic("it has been asked about")
+  })
+}
+
+fn joined(group: Group, paper: Int) -> Group { (group + [paper]).sorted() }

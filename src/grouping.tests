@@ -1,6 +1,16 @@
 type Member = Int where 0 <= it < 6
 type GroupCount = Int where 1 <= it <= 4
 
+fn split(paper_count: Size, max_groups: Int, is_tolerated: fn(Group) -> Bool) -> List<Group>? {
+  var search = Search.new(paper_count, max_groups)
+  while not search.is_over() {
+    answers = search.questions.map(group => is_tolerated(group))
+    search = search.answered(answers)
+  }
+
+  search.found
+}
+
 fn avoids(clashes: [List<Int>], group: [Int]) -> Bool {
   not clashes.any(clash => clash.all(paper => group.has(paper)))
 }
@@ -19,8 +29,7 @@ fn has_split(clashes: [List<Int>], count: Int) -> Bool {
 // A clash names up to three papers, and no group may have them all.
 test "finds a split whenever there is one" (triples: List<[Member; 3]>, count: GroupCount) {
   clashes = triples.map(triple => triple.map(paper => Int(paper)))
-  var search = Search.new(6)
-  found = search.split(count, group => avoids(clashes, group))
+  found = split(6, count, group => avoids(clashes, group))
   expect (found is not none) == has_split(clashes, count)
   groups = found else return
   expect groups.size <= count
@@ -29,19 +38,16 @@ test "finds a split whenever there is one" (triples: List<[Member; 3]>, count: G
 }
 
 test "papers share even when there are tables to spare" {
-  var search = Search.new(4)
-  expect search.split(4, group => group.all(paper => paper % 2 == group[0] % 2)) == [[0, 2], [1, 3]]
+  expect split(4, 4, group => group.all(paper => paper % 2 == group[0] % 2)) == [[0, 2], [1, 3]]
 }
 
 test "it goes back on a first choice that would need another table" {
   // Only these can share, so pairing 0 with 1 leaves the other two alone.
   pairs: List<Group> = [[0, 1], [0, 2], [0, 3], [1, 2]]
-  var search = Search.new(4)
-  expect search.split(4, group => group.size == 1 or pairs.has(group)) == [[0, 1], [2], [3]]
-  expect search.split(2, group => group.size == 1 or pairs.has(group)) == [[0, 3], [1, 2]]
+  expect split(4, 4, group => group.size == 1 or pairs.has(group)) == [[0, 1], [2], [3]]
+  expect split(4, 2, group => group.size == 1 or pairs.has(group)) == [[0, 3], [1, 2]]
 }
 
 test "many alike papers don't slow down finding that a few others can't fit" {
-  var search = Search.new(40)
-  expect search.split(3, group => group.count(paper => paper >= 36) <= 1) is none
+  expect split(40, 3, group => group.count(paper => paper >= 36) <= 1) is none
 }

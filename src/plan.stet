@@ -310,12 +310,17 @@ fn split_all(grid: Grid, papers: [Paper], allowed: Int, bits: Bits) -> List<Grou
   // Most pairs are plainly too different, which is much quicker to see than that a fit fails.
   clashes =
     parallel.map(papers, paper => papers.map(other => paper.clashes_with(other, grid, bits)))
-  var search = grouping.Search.new(papers.size)
-  groups = try search.split(allowed, group => {
-    not group.any(a => group.any(b => clashes[a][b]))
-      and is_tolerated(grid, members(papers, group), bits)
-  })
+  var search = grouping.Search.new(papers.size, allowed)
+  while not search.is_over() {
+    answers = parallel.map(search.questions, group => {
+      not group.any(a => group.any(b => clashes[a][b]))
+        and is_tolerated(grid, members(papers, group), bits)
+    })
 
+    search = search.answered(answers)
+  }
+
+  groups = try search.found
   if groups.size > allowed { panic("the search keeps to the number that's allowed") }
   groups
 }
