@@ -8,6 +8,7 @@ import ./inks { black, is_black_only, no_ink, total }
 import ./keeping { CantKeep, KeptTable }
 import ./paper { Paper, protected_prints_safely }
 import ./placement { LineCount }
+import ./sharing { Sharing }
 import ./shipped { Update }
 import ./storage { Bits, are_storable, is_most_within, nearest }
 
@@ -278,56 +279,11 @@ fn choose_groups(
     kept.size <= result.size <= max_tables and result[..kept.size] == kept
   }
 
-  if split(grid, papers, kept, max_tables, bits) is some(groups) { return groups }
-
-  // A fit may miss a table that exists, so one number's failure says nothing sure about another's.
-  // Every run that gets here tries them in the same order, and so stops at the same groups.
-  for allowed in 1..=papers.size {
-    if allowed == max_tables { continue }
-    groups = split(grid, papers, kept, allowed, bits) else continue
-    if groups.size > max_tables { fail TooFewTables { groups } }
-    return groups
-  }
-
-  panic("each paper can have a table of its own")
-}
-
-// The search starts afresh, so that its answer doesn't depend on which numbers were tried before.
-fn split(grid: Grid, papers: [Paper], kept: [Group], allowed: Int, bits: Bits) -> List<Group>? {
-  claim if result is some(groups) {
-    kept.size <= groups.size <= allowed and groups[..kept.size] == kept
-  }
-
-  if allowed < kept.size { return none }
   waiting = List.filled_by(papers.size, at => at).filter(at => not kept.any(group => group.has(at)))
-  found = try split_all(grid, members(papers, waiting), allowed - kept.size, bits)
-  kept + found.map(group => group.map(at => waiting[at]))
-}
-
-fn split_all(grid: Grid, papers: [Paper], allowed: Int, bits: Bits) -> List<Group>? {
-  claim if result is some(groups) { groups.size <= allowed }
-
-  // Most pairs are plainly too different, which is much quicker to see than that a fit fails.
-  clashes =
-    parallel.map(papers, paper => papers.map(other => paper.clashes_with(other, grid, bits)))
-  var search = grouping.Search.new(papers.size, allowed)
-  while not search.is_over() {
-    answers = parallel.map(search.questions, group => {
-      not group.any(a => group.any(b => clashes[a][b]))
-        and is_tolerated(grid, members(papers, group), bits)
-    })
-
-    search = search.answered(answers)
-  }
-
-  groups = try search.found
-  if groups.size > allowed { panic("the search keeps to the number that's allowed") }
+  found = Sharing.new(grid, members(papers, waiting), bits).groups_for(max_tables - kept.size)
+  groups = kept + found.map(group => group.map(at => waiting[at]))
+  if groups.size > max_tables { fail TooFewTables { groups } }
   groups
 }
 
 fn members(papers: [Paper], group: Group) -> List<Paper> { group.map(at => papers[at]) }
-
-fn is_tolerated(grid: Grid, group: [Paper], bits: Bits) -> Bool {
-  reduced = fit.fitted(grid, group, bits)
-  group.all(paper => paper.tolerates(reduced))
-}
