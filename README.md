@@ -132,8 +132,25 @@ The output is JSON. With n lines, the entry for the lines (r, g, b) is at `(r * 
 
     {"grid":[0,32,…,255],"tables":[{"papers":["gloss","satin"],"entries":[[0,0,0,255],…]},…]}
 
-**The printer has to interpolate tetrahedrally,** rounding each ink to the nearest whole number.
-NOTES.md says why, and lists the other choices that were made.
+The printer interpolates tetrahedrally, rounding each ink to the nearest whole number. The tables
+wouldn't suit a trilinear one, which would put color in the black-only grays. NOTES.md lists the
+other choices that were made.
+
+## Limits
+
+- **Errors are only measured at a paper's source entries.** A coarse paper can be well over its
+  tolerance between them, with no warning.
+- **One bad source entry can spoil the grid for every paper,** since the lines go to the worst
+  errors.
+- **The chosen lines can be a few steps worse than evenly spaced ones,** and so miss a tolerance
+  that those would meet.
+- **A warning still exits with 0, however large the error.** With `--bits 1` and an ink limit under
+  255, a table has no ink at all.
+- **An update without `--bits` fits its new tables for 8 bits,** with no warning, whatever shipped.
+- **A lone kept paper's warning is about the table that it kept.** `--redo` may bring it within its
+  tolerance.
+- **Extra columns in a paper's file are ignored,** so any inks beyond these four are lost.
+- **A file that's cut inside its last number is accepted,** so a last 255 may be read as 25.
 
 ## What's proved, and what isn't
 
@@ -197,6 +214,7 @@ paper's errors between its source entries, or say that a real printer interpolat
   an output with nothing changed writes the same file.
 - With `--bits`: that the grid is the one without it, that the table is too, once rounded, unless
   that misses a tolerance and another is closer, and which amounts go down at the limit.
+- That grays keep their colored inks where no black-only gray needs them gone.
 - Which way a colored ink's share is rounded when the limit cuts it.
 - Saving the file, and that a failed run keeps the last output. If the disk fails or the run is
   killed during the save itself, the file is the old one or the new one, and never a part.
@@ -206,10 +224,10 @@ paper's errors between its source entries, or say that a real printer interpolat
 - That papers which can share do, and how good the grid and the entries are. Those come from
   searches that may miss the best answer. So exit code 1 or a warning doesn't show that no tables
   would do. The fit can miss a table that has a few steps to spare, with `--bits` or without, so a
-  looser tolerance can now and then fail where a tighter one passes. The grid search tries many starts, but it may still miss the
-  best grid, and it judges a grid by quick tables that only approximate the fitted ones. Of drawn
-  smooth sources of 33 levels that some grid of 4 to 9 lines holds exactly, at least nine in ten
-  have to come out with a worst error of 1 or less.
+  looser tolerance can now and then fail where a tighter one passes. The grid search tries many
+  starts, but it may still miss the best grid, and it judges a grid by quick tables that only
+  approximate the fitted ones. Of drawn smooth sources of 33 levels that some grid of 4 to 9 lines
+  holds exactly, at least nine in ten have to come out with a worst error of 1 or less.
 
 test/checker.py checks the built program's file, report and warnings with an interpolator of its
 own. It gets the sample papers, and 150 generated sets that have uneven levels, rich grays, inked
@@ -219,14 +237,19 @@ whites and limits that cut a shared table. To try more sets, run this in an empt
 
 test/updates.py does the same for 150 generated updates, some with an edited file, and compares them
 with a plain model of `--keep` and `--redo`, with 8 bits and with fewer. test/fewer_bits.py compares
-the tables of 150 sets with and without `--bits`. Both take a count too.
+the tables of 150 sets with and without `--bits`. Both take a count too. The scripts in slow/ check
+the largest inputs and the times below, and are run by hand, with PROGRAM set in the same way.
 
 ## Speed
 
 On four cores, with 9 lines, five papers of 33 levels take two or three seconds, nearly all of it to
-search for the grid, and forty take up to half a minute. A refusal takes longer, since it tries each
-number of tables until one works. An update has no grid to search for, so the one above takes a
-tenth of a second.
+search for the grid, and forty take up to half a minute. That search stops after about a minute's
+work, however large the input. An update has no grid to search for, so the one above takes a tenth
+of a second.
 
-Two papers that have all 256 levels take one or two minutes and 800 MB (slow/largest.sh). Fitting a
-table takes about 300 bytes for each of its entries, and each core may be fitting one.
+A refusal tries each number of tables until one works, but fits no group twice. Forty papers of 65
+levels are refused in about 45 seconds, and written in about 35 (slow/long_refusal.sh).
+
+Two papers that have all 256 levels take one or two minutes and 800 MB, with 17 lines or 33
+(slow/largest.sh and slow/many_lines.sh). Fitting a table takes about 300 bytes for each of its
+entries, and each core may be fitting one.
