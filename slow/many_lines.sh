@@ -22,5 +22,5 @@ run 256 33
 
 # A search that takes under half a minute isn't cut short, so this is the grid of a full one.
 run 129 25
-grep -q ': 0 12 22 34 44 54 64 74 84 96 108 118 128 141 155 165 179 189 201 211 223 233 243 253 255$' \
-  "$work/report"
+lines='0 12 22 34 44 54 64 74 84 96 108 118 128 141 155 165 179 189 201 211 223 233 243 253 255'
+test "$(head -n 1 "$work/report")" = "Grid lines: $lines"

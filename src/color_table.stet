@@ -110,11 +110,7 @@ fn ColorTable.has_black_only_line(self, line: Int) -> Bool {
   claim result == @is_black_only_line(line)
 
   var inked = line
-  while inked > 0 and @gray_entry(inked) == no_ink {
-    invariant 0 <= inked <= line and @is_black_only_line(inked) == @is_black_only_line(line)
-
-    inked -= 1
-  }
+  while inked > 0 and @gray_entry(inked) == no_ink { inked -= 1 }
 
   is_black_only(@gray_entry(inked))
 }

@@ -176,6 +176,11 @@ pub fn make(papers: [Paper], printer: Printer, update: Update? = none) -> Plan u
       )
   }
 
+  // A paper in its table's group is one that uses that table, which the rule for black speaks of.
+  prove every at in 0..papers.size, sharer in groups[table_of[at]].map(other => papers[other]) {
+    any other in 0..papers.size { table_of[other] == table_of[at] and papers[other] == sharer }
+  }
+
   chosen = Plan { grid, tables, table_of }
   prove every position in 0..kept.size { chosen.keeps_table(position, papers, update) }
   prove if update is some(asked) {

@@ -48,7 +48,6 @@ fn Sharing.split(self, allowed: Int, edit known: Known) -> List<Group>? {
   var search = Search.new(@papers.size, allowed)
   spec var rounds = 0
   while not search.is_over() {
-    invariant @agrees_with(known) and rounds >= 0
     invariant identical(@search_after(allowed, rounds), some(search))
 
     answers = @answers_to(search.questions, edit known)

@@ -29,7 +29,7 @@ def stored(fitted, limit, bits):
 
 
 def excess(group, grid, entries):
-    """Returns the worst error as a share of its paper's tolerance. It's above 1 if that's missed."""
+    """Returns the worst error relative to its paper's tolerance, which is above 1 if it's over."""
     return max(checker.shifts_of(p, grid, entries)[0][0] / (p.tolerance + 0.5) for p in group)
 
 
