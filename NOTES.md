@@ -32,9 +32,9 @@
 - A paper that misses its tolerance even with a table of its own gets that table and a warning, and
   the run exits with 0 however large the error is.
 - A gray source entry is black-only if black is its only ink. One with no ink is black-only just
-  when the nearest darker gray entry that has any ink is, or there's none. A gray between two black-
-  only entries counts too, as does the one in the open question. In a fitted table, the gray entries
-  on both sides of such a gray lose their colored inks, even if one of them was a rich black.
+  when the nearest darker gray entry that has any ink is, or there's none. A gray between two
+  black-only entries counts too, as do those in the open question. In a fitted table, the gray
+  entries on both sides of such a gray lose their colored inks, even if one was a rich black.
 - If a source uses ink for white, that's cleared, and the report says "white cleared".
 - If a source uses only black ink for the color black, that amount is kept exactly. A shared table
   has the largest such amount among its papers. Only the table's ink limit can lower it. A paper
