@@ -1,11 +1,5 @@
 # Notes
 
-## Open questions
-- If a source's grays go from colored inks to no ink and then to black alone, should the grays
-  between those last two entries count as black-only? They do, though the blank entry doesn't: the
-  source prints them with black alone, so rule 2 covers them. They don't if the last entry is white,
-  since its ink is cleared.
-
 ## Rules that must always hold
 1. White uses no ink, on any paper.
 2. A gray that used only black ink still does, even if it falls between grid lines.
@@ -31,10 +25,12 @@
   paper's lower limit, in a shared table, does count.
 - A paper that misses its tolerance even with a table of its own gets that table and a warning, and
   the run exits with 0 however large the error is.
-- A gray source entry is black-only if black is its only ink. One with no ink is black-only just
-  when the nearest darker gray entry that has any ink is, or there's none. A gray between two
-  black-only entries counts too, as do those in the open question. In a fitted table, the gray
-  entries on both sides of such a gray lose their colored inks, even if one was a rich black.
+- A gray source entry is black-only if black is its only ink. A blank one goes by the nearest darker
+  gray entry that has ink, and is black-only if there's none. The grays between two neighboring
+  entries are black-only if both entries are. They also are if the darker entry is blank and the
+  lighter one is black-only, since the source prints them with black alone, unless the lighter one
+  is white, whose ink is cleared. In a fitted table, the gray entries on both sides of a black-only
+  gray lose their colored inks, even if one was a rich black.
 - If a source uses ink for white, that's cleared, and the report says "white cleared".
 - If a source uses only black ink for the color black, that amount is kept exactly. A shared table
   has the largest such amount among its papers. Only the table's ink limit can lower it. A paper
