@@ -1,7 +1,7 @@
 import random
 import ./checks
 import ./grid { Color, gray }
-import ./helpers { blown_up, expect_protected, grid_with, paper_of, random_source }
+import ./helpers { blown_up, expect_protected, grid_by, grid_with, paper_of, random_source }
 import ./inks { InkLimit, no_ink }
 
 test "a sampled table protects white, grays and the limit" (
@@ -127,7 +127,7 @@ test "a rich black in a shared table doesn't change the pure one" {
 test "the average gives way to bring one entry within the tolerance" {
   // The closest table on average is almost blank, and misses this entry by about 20.
   spike = Color { red: 96, green: 160, blue: 32 }
-  source = ColorTable.filled_by(grid_with([32, 64, 96, 128, 160, 192, 224]), at => {
+  source = ColorTable.filled_by(grid_by(32), at => {
     [0, 0, 0, if at == spike { 20 } else { 0 }]
   })
 
@@ -138,7 +138,7 @@ test "the average gives way to bring one entry within the tolerance" {
 // Returns a paper that's within `noise` of the hidden table. It's nearly always on the high side,
 // so a fit that follows the average misses the rest.
 fn noisy_paper(hidden: ColorTable, noise: u8, edit rng: random.Rng) -> Paper {
-  source = ColorTable.filled_by(grid_with([32, 64, 96, 128, 160, 192, 224]), at => {
+  source = ColorTable.filled_by(grid_by(32), at => {
     exact = hidden.lookup(at)
     per_ink(ink => {
       amount = exact[ink]
@@ -170,15 +170,10 @@ fn paper_beside(hidden: ColorTable, dense: Grid, gap: Int, slack: Int) -> Paper 
   paper_of(ColorTable.filled_by(dense, at => moved.lookup(at)), tolerance: u8(gap.abs() + slack))
 }
 
-// Returns a grid whose inner lines are every `step` up to `last`.
-fn grid_by(step: Int, last: Int) -> Grid {
-  grid_with(List.filled_by(last / step, at => u8((at + 1) * step)))
-}
-
 // The seeds are fixed, since the fit is a search and doesn't find every table that exists.
 test "a paper shares a table that has two steps to spare, however the others outweigh it" {
-  (dense, copies) = each((grid_by(8, 240), 1), (grid_by(2, 60), 1), (grid_by(16, 240), 6))
-  sparse = each(grid_with([]), grid_by(64, 240), grid_by(30, 240))
+  (dense, copies) = each((grid_by(8), 1), (grid_by(2, last: 60), 1), (grid_by(16), 6))
+  sparse = each(grid_with([]), grid_by(64), grid_by(30))
   var rng = random.new(each(0..4))
   coarse = grid_with([u8(16 + rng.below(200))])
   var hidden = ColorTable.filled_by(coarse, _ => { per_ink(_ => u8(80 + rng.below(120))) })
@@ -200,7 +195,7 @@ fn paper_around(hidden: ColorTable, edit rng: random.Rng) -> Paper {
     inks = per_ink(ink => u8(Int(inks[ink]) + rng.between(-gap, gap)))
   }
 
-  paper = paper_of(blown_up(moved, grid_by(rng.between(30, 200), 240)))
+  paper = paper_of(blown_up(moved, grid_by(rng.between(30, 200))))
   Paper { ..paper, tolerance: paper.worst_error_in(hidden) + 2 }
 }
 

@@ -1,4 +1,4 @@
-// Grids and tables that several modules' tests use.
+// Grids, tables and papers that several modules' tests use.
 import random
 import ./color_table { ColorTable }
 import ./grid { Color, Grid, gray }
@@ -10,6 +10,11 @@ pub fn grid_with(inner: [u8]) -> Grid {
   var levels: List<u8> = [0, 255]
   for level in inner { levels.push_unique(level) }
   Grid.new(levels.sorted())
+}
+
+// Returns a grid whose inner lines are every `step` up to `last`.
+pub fn grid_by(step: Int, last: Int = 240) -> Grid {
+  grid_with(List.filled_by(last / step, at => u8((at + 1) * step)))
 }
 
 pub fn random_table(grid: Grid, seed: u8) -> ColorTable {
@@ -28,6 +33,13 @@ pub fn random_source(grid: Grid, seed: u8) -> ColorTable {
   }
 
   source
+}
+
+// Returns a source with one drawn cyan and magenta for every color. Two of them are often near
+// enough to share a table, and often not.
+pub fn two_ink_source(edit rng: random.Rng) -> ColorTable {
+  (cyan, magenta) = (u8(100 + rng.below(35)), u8(100 + rng.below(35)))
+  ColorTable.filled_by(grid_with([]), _ => [cyan, magenta, 0, 0])
 }
 
 // Returns the smooth inks that sample/make_papers.py gives a color.
@@ -53,6 +65,17 @@ pub fn paper_of(
   name: Str = "plain",
 ) -> Paper {
   Paper { name, ink_limit, tolerance, source: Frozen.of(source) }
+}
+
+// Returns a paper that wants this much cyan for every color but white.
+pub fn cyan_paper(
+  cyan: u8,
+  tolerance: u8 = 5,
+  ink_limit: InkLimit = 1020,
+  inner: [u8] = [],
+  name: Str = "plain",
+) -> Paper {
+  paper_of(ColorTable.filled_by(grid_with(inner), _ => [cyan, 0, 0, 0]), ink_limit, tolerance, name)
 }
 
 // Checks the rules for white, grays and the ink limit, by what the printer would do.

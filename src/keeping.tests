@@ -1,6 +1,6 @@
 // These go through `plan.make`, to see where each paper ends up.
 import ./grid { white }
-import ./helpers { grid_with, paper_of, random_source }
+import ./helpers { cyan_paper, grid_with, paper_of, random_source }
 import ./inks { InkLimit, Inks, no_ink }
 import ./plan { Plan, Printer, TooFewTables }
 import ./shipped { Shipped, ShippedTable }
@@ -11,10 +11,6 @@ fn flat(inks: Inks, inner: [u8] = []) -> ColorTable {
 }
 
 fn cyan(amount: u8) -> ColorTable { flat([amount, 0, 0, 0]) }
-
-fn cyan_paper(name: Str, amount: u8, tolerance: u8 = 5, ink_limit: InkLimit = 1020) -> Paper {
-  paper_of(cyan(amount), ink_limit, tolerance, name)
-}
 
 fn shipping(names: Str, reduced: ColorTable) -> ShippedTable {
   ShippedTable { papers: names.words().map(name => "{name}"), reduced }
@@ -33,7 +29,12 @@ fn updated(
 }
 
 test "kept tables come first, in their old order and unchanged" {
-  papers = [cyan_paper("new", 200), cyan_paper("b", 52), cyan_paper("a", 53), cyan_paper("c", 51)]
+  papers = [
+    cyan_paper(200, name: "new"),
+    cyan_paper(52, name: "b"),
+    cyan_paper(53, name: "a"),
+    cyan_paper(51, name: "c"),
+  ]
   chosen = updated(papers, [shipping("a", cyan(50)), shipping("c b", cyan(51))])
   expect chosen.table_of == [2, 1, 0, 1]
   expect chosen.tables == [cyan(50), cyan(51), cyan(200)]
@@ -41,18 +42,27 @@ test "kept tables come first, in their old order and unchanged" {
 
 test "a table is freed when its papers are dropped or redone" {
   tables = [shipping("gone a", cyan(50)), shipping("", cyan(70)), shipping("b lost", cyan(90))]
-  chosen = updated([cyan_paper("a", 51), cyan_paper("b", 91)], tables, redo: ["a"], max_tables: 2)
+  chosen = updated(
+    [cyan_paper(51, name: "a"), cyan_paper(91, name: "b")],
+    tables,
+    redo: ["a"],
+    max_tables: 2,
+  )
   expect chosen.table_of == [1, 0]
   expect chosen.tables == [cyan(90), cyan(51)]
 }
 
 test "the grid stays, even if no paper does" {
-  chosen = updated([cyan_paper("new", 0)], [shipping("gone", flat(no_ink, inner: [77]))])
+  chosen = updated([cyan_paper(0, name: "new")], [shipping("gone", flat(no_ink, inner: [77]))])
   expect chosen.grid.levels == [0, 77, 255]
 }
 
 test "every kept paper that fails a check is named" {
-  papers = [cyan_paper("c", 90, ink_limit: 89), cyan_paper("a", 55), cyan_paper("b", 56)]
+  papers = [
+    cyan_paper(90, ink_limit: 89, name: "c"),
+    cyan_paper(55, name: "a"),
+    cyan_paper(56, name: "b"),
+  ]
   expect updated(
     papers,
     [shipping("a b", cyan(50)), shipping("c", cyan(90))],
@@ -64,9 +74,9 @@ test "every kept paper that fails a check is named" {
 
 test "a table's only kept paper may be over its tolerance, but fail nothing else" {
   tables = [shipping("a b gone", cyan(50))]
-  chosen = updated([cyan_paper("a", 99), cyan_paper("b", 50)], tables, redo: ["b"])
+  chosen = updated([cyan_paper(99, name: "a"), cyan_paper(50, name: "b")], tables, redo: ["b"])
   expect chosen.table_of == [0, 1] and chosen.tables[0] == cyan(50)
-  expect updated([cyan_paper("a", 10, ink_limit: 49)], tables) fails CantKeep {
+  expect updated([cyan_paper(10, ink_limit: 49, name: "a")], tables) fails CantKeep {
     misfits: [Misfit { paper: 0, check: :limit }],
   }
 }
@@ -82,11 +92,17 @@ test "a kept paper's pure black stays as shipped, and the difference is error" {
 
 test "too few tables counts and lists the kept ones" {
   tables = [shipping("b", cyan(50)), shipping("a", cyan(51))]
-  (a, b) = (cyan_paper("a", 51), cyan_paper("b", 50))
+  (a, b) = (cyan_paper(51, name: "a"), cyan_paper(50, name: "b"))
   expect updated([a, b], tables, max_tables: 1) fails TooFewTables { groups: [[1], [0]] }
   expect updated([a, b], tables, max_tables: 2).table_of == [1, 0]
 
-  papers = [cyan_paper("c", 100), a, cyan_paper("d", 200), b, cyan_paper("e", 101)]
+  papers = [
+    cyan_paper(100, name: "c"),
+    a,
+    cyan_paper(200, name: "d"),
+    b,
+    cyan_paper(101, name: "e"),
+  ]
   expect updated(papers, tables, max_tables: each(1..4)) fails TooFewTables {
     groups: [[3], [1], [0, 4], [2]],
   }
@@ -96,32 +112,37 @@ test "too few tables counts and lists the kept ones" {
 
 test "a new paper joins the table with its smallest worst error, and then the earliest" {
   tables = [shipping("c", cyan(56)), shipping("b", cyan(52)), shipping("a", cyan(50))]
-  kept = [cyan_paper("a", 50), cyan_paper("b", 52), cyan_paper("c", 56)]
+  kept = [cyan_paper(50, name: "a"), cyan_paper(52, name: "b"), cyan_paper(56, name: "c")]
   (amount, position) = each((45, 2), (51, 1), (53, 1), (54, 0), (61, 0), (62, 3), (44, 3))
-  expect updated([cyan_paper("new", u8(amount))] + kept, tables).table_of == [position, 2, 1, 0]
+  expect updated([cyan_paper(u8(amount), name: "new")] + kept, tables).table_of
+    == [position, 2, 1, 0]
 }
 
 test "the worst error decides, and not the mean" {
   var spiky = cyan(50)
   spiky.entries[3] = [53, 0, 0, 0]
-  papers = [cyan_paper("a", 50), cyan_paper("b", 52), cyan_paper("new", 50)]
+  papers = [cyan_paper(50, name: "a"), cyan_paper(52, name: "b"), cyan_paper(50, name: "new")]
   expect updated(papers, [shipping("a", spiky), shipping("b", cyan(52))]).table_of == [0, 1, 1]
 }
 
 test "a new paper passes over a nearer table that fails a check" {
-  papers = [cyan_paper("a", 51), cyan_paper("b", 46), cyan_paper("new", 50, ink_limit: 50)]
+  papers = [
+    cyan_paper(51, name: "a"),
+    cyan_paper(46, name: "b"),
+    cyan_paper(50, ink_limit: 50, name: "new"),
+  ]
   expect updated(papers, [shipping("a", cyan(51)), shipping("b", cyan(46))]).table_of == [0, 1, 1]
 }
 
 test "no paper joins a freed table, or one whose paper is over its tolerance" {
   tables = [shipping("gone", cyan(51)), shipping("a", cyan(51))]
-  chosen = updated([cyan_paper("a", 57), cyan_paper("new", 50)], tables)
+  chosen = updated([cyan_paper(57, name: "a"), cyan_paper(50, name: "new")], tables)
   expect chosen.table_of == [0, 1] and chosen.tables == [cyan(51), cyan(50)]
 }
 
 test "a kept paper stays where it is, and a redone one chooses again" {
   tables = [shipping("a b", cyan(50)), shipping("c", cyan(54))]
-  papers = [cyan_paper("a", 50), cyan_paper("b", 54), cyan_paper("c", 54)]
+  papers = [cyan_paper(50, name: "a"), cyan_paper(54, name: "b"), cyan_paper(54, name: "c")]
   expect updated(papers, tables).table_of == [0, 0, 1]
   expect updated(papers, tables, redo: ["b"]).table_of == [0, 1, 1]
   expect updated(papers, tables, redo: ["a"]).table_of == [0, 0, 1]
@@ -142,7 +163,12 @@ test "a new paper's pure black can get darker, but not lighter than it wants" {
 }
 
 test "a kept table that the printer can't store is refused, for a lone paper too" {
-  papers = [cyan_paper("a", 52), cyan_paper("b", 51), cyan_paper("c", 99), cyan_paper("d", 52)]
+  papers = [
+    cyan_paper(52, name: "a"),
+    cyan_paper(51, name: "b"),
+    cyan_paper(99, name: "c"),
+    cyan_paper(52, name: "d"),
+  ]
   tables = [shipping("c", cyan(50)), shipping("b", cyan(51)), shipping("a d", cyan(52))]
   expect updated(papers, tables, redo: ["d"], bits: 4) fails CantKeep {
     misfits: [Misfit { paper: 0, check: :bits }, Misfit { paper: 2, check: :bits }],
@@ -150,7 +176,11 @@ test "a kept table that the printer can't store is refused, for a lone paper too
 }
 
 test "a freed table may have any amounts, and only new tables are rounded" {
-  papers = [cyan_paper("a", 100), cyan_paper("b", 60, tolerance: 9), cyan_paper("new", 53)]
+  papers = [
+    cyan_paper(100, name: "a"),
+    cyan_paper(60, tolerance: 9, name: "b"),
+    cyan_paper(53, name: "new"),
+  ]
   tables = [shipping("gone", cyan(53)), shipping("a", cyan(100)), shipping("b", cyan(51))]
   chosen = updated(papers, tables, redo: ["a"], bits: 4)
   expect chosen.table_of == [1, 0, 0] and chosen.tables == [cyan(51), cyan(102)]

@@ -1,5 +1,5 @@
 import ./grid { gray }
-import ./helpers { grid_with, paper_of, random_table }
+import ./helpers { cyan_paper, grid_with, paper_of, random_table }
 import ./inks { per_ink }
 
 test "a paper wants its source within its limit, and no ink on white" {
@@ -26,7 +26,7 @@ test "one ink at one entry is enough to break a tolerance" {
 test "papers clash at a node that has no storable amount for them both" {
   // With 4 bits, the amounts near these are 85 and 102.
   (cyan, tolerance): (u8, u8) = each((95, 6), (95, 7), (92, 6), (92, 7))
-  paper = paper_of(ColorTable.filled_by(grid_with([]), _ => [cyan, 0, 0, 0]), 1020, tolerance)
+  paper = cyan_paper(cyan, tolerance)
   loose = Paper { ..paper, tolerance: 50 }
   expect paper.clashes_with(loose, grid_with([]), 4) == (tolerance == 6)
   expect not paper.clashes_with(loose, grid_with([]), 8)

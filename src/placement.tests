@@ -1,6 +1,6 @@
 import ./color_table { ColorTable }
 import ./grid { Color, gray }
-import ./helpers { blown_up, grid_with, paper_of, random_table, separated }
+import ./helpers { blown_up, grid_by, grid_with, paper_of, random_table, separated }
 
 type FewLines = Int where 2 <= it <= 9
 
@@ -22,13 +22,11 @@ test "spare lines split the widest gaps" {
   expect choose_grid(papers, 256).levels.size == 256
 }
 
-fn every_level(step: Int) -> Grid { grid_with(List.filled_by(255 / step, at => u8(at * step))) }
-
 // Returns an amount that's straight on either side of a bend at this level.
 fn bent(level: u8, bend: u8) -> u8 { bend - min(level, bend) }
 
 test "lines go to the bends, whichever paper and axis they're in" {
-  dense = every_level(15)
+  dense = grid_by(15)
   papers = [
     paper_of(ColorTable.filled_by(dense, at => [bent(at.red, 30), 0, 0, 0])),
     paper_of(ColorTable.filled_by(dense, at => [0, bent(at.green, 45), bent(at.blue, 225), 0])),
@@ -38,7 +36,7 @@ test "lines go to the bends, whichever paper and axis they're in" {
 }
 
 test "a scarce line goes to the stricter paper" {
-  dense = every_level(15)
+  dense = grid_by(15)
   dark = ColorTable.filled_by(dense, at => [0, 0, 0, bent(at.red, 60)])
   light = ColorTable.filled_by(dense, at => [0, 0, 0, bent(at.red, 195)])
   expect choose_grid([paper_of(dark), paper_of(light, tolerance: 50)], 3).levels == [0, 60, 255]
@@ -46,7 +44,7 @@ test "a scarce line goes to the stricter paper" {
 }
 
 test "a line separates a rich black from the black-only grays" {
-  rich = ColorTable.filled_by(every_level(15), at => {
+  rich = ColorTable.filled_by(grid_by(15), at => {
     amount = bent(max(at.red, max(at.green, at.blue)), 30) * 4
     [amount, amount, amount, 255 - at.red]
   })
@@ -55,7 +53,7 @@ test "a line separates a rich black from the black-only grays" {
 }
 
 test "a bend is found in a source that's too large to try whole" {
-  large = paper_of(ColorTable.filled_by(every_level(7), at => [0, 0, 0, bent(at.blue, 49)]))
+  large = paper_of(ColorTable.filled_by(grid_by(7, last: 245), at => [0, 0, 0, bent(at.blue, 49)]))
   expect large.sample_count() > 40_000
   expect choose_grid([large], 3, max_probes: 40_000).levels == [0, 49, 255]
 }
@@ -66,12 +64,12 @@ fn spot_paper(dense: Grid, spot: Color) -> Paper {
 }
 
 test "lines go to one odd entry in a source that's too large to try whole" {
-  large = spot_paper(every_level(7), Color { red: 255, green: 255, blue: 70 })
+  large = spot_paper(grid_by(7, last: 245), Color { red: 255, green: 255, blue: 70 })
   expect large.tolerates(fit.sampled(choose_grid([large], 9), large))
 }
 
 test "an odd entry gets its lines, wherever it is and however few entries are drawn" {
-  dense = every_level(15)
+  dense = grid_by(15)
   level = dense.levels[each(1..17)]
   spot = each(
     Color { red: 255, green: 255, blue: level },

@@ -1,43 +1,39 @@
 import random
-import ./helpers { expect_protected, grid_with, paper_of, random_source }
-import ./inks { InkLimit }
-
-// Returns a paper that wants this much cyan for every color but white.
-fn flat_paper(cyan: u8, tolerance: u8, ink_limit: InkLimit = 1020, inner: [u8] = []) -> Paper {
-  paper_of(ColorTable.filled_by(grid_with(inner), _ => [cyan, 0, 0, 0]), ink_limit, tolerance)
+import ./helpers {
+  cyan_paper, expect_protected, grid_by, grid_with, paper_of, random_source, two_ink_source,
 }
+import ./inks { InkLimit }
 
 const roomy = Printer { lines: 2, max_tables: 9 }
 
 test "papers share right up to the edge of their tolerances" {
-  sharing = make([flat_paper(100, 2), flat_paper(110, 8)], roomy)
+  sharing = make([cyan_paper(100, 2), cyan_paper(110, 8)], roomy)
   expect sharing.table_of == [0, 0]
   expect sharing.tables[0].entries[0] == [102, 0, 0, 0]
-  expect make([flat_paper(100, 2), flat_paper(111, 8)], roomy).table_of == [0, 1]
+  expect make([cyan_paper(100, 2), cyan_paper(111, 8)], roomy).table_of == [0, 1]
 }
 
 test "a paper isn't drawn in by being like a third one" {
-  chain = [flat_paper(100, 5), flat_paper(110, 5), flat_paper(120, 5)]
+  chain = [cyan_paper(100, 5), cyan_paper(110, 5), cyan_paper(120, 5)]
   expect make(chain, roomy).table_of == [0, 0, 1]
 }
 
 test "a shared table has the lower limit, and what that costs the other paper counts" {
-  sharing = make([flat_paper(100, 10), flat_paper(100, 10, ink_limit: 90)], roomy)
+  sharing = make([cyan_paper(100, 10), cyan_paper(100, 10, ink_limit: 90)], roomy)
   expect sharing.table_of == [0, 0]
   expect sharing.tables[0].entries[0] == [90, 0, 0, 0]
-  expect make([flat_paper(100, 10), flat_paper(100, 10, ink_limit: 89)], roomy).table_of == [0, 1]
+  expect make([cyan_paper(100, 10), cyan_paper(100, 10, ink_limit: 89)], roomy).table_of == [0, 1]
 }
 
 test "sources with different levels can share" {
   three_lines = Printer { lines: 3, max_tables: 1 }
-  expect make([flat_paper(9, 0), flat_paper(9, 0, inner: [200])], three_lines).table_of == [0, 0]
+  expect make([cyan_paper(9, 0), cyan_paper(9, 0, inner: [200])], three_lines).table_of == [0, 0]
 }
 
 // Returns a paper whose cyan falls in a straight line from `most`, with a level every `step`.
 fn ramp_paper(most: Int, step: Int) -> Paper {
-  dense = grid_with(List.filled_by(255 / step, at => u8(at * step)))
   paper_of(
-    ColorTable.filled_by(dense, at => [u8(most * (255 - at.red) / 255), 0, 0, 0]),
+    ColorTable.filled_by(grid_by(step), at => [u8(most * (255 - at.red) / 255), 0, 0, 0]),
     tolerance: 12,
   )
 }
@@ -49,12 +45,12 @@ test "a paper with few entries shares with one that has many" {
 }
 
 test "identical papers don't share a table that's outside their tolerance" {
-  twin = flat_paper(100, 3, inner: [200])
+  twin = cyan_paper(100, 3, inner: [200])
   expect make([twin, twin], roomy).table_of == [0, 1]
 }
 
 test "too few tables is a failure that says what would fit" {
-  papers = [flat_paper(10, 1), flat_paper(50, 1), flat_paper(11, 1), flat_paper(90, 1)]
+  papers = [cyan_paper(10, 1), cyan_paper(50, 1), cyan_paper(11, 1), cyan_paper(90, 1)]
   expect make(papers, Printer { lines: 2, max_tables: 2 }) fails TooFewTables {
     groups: [[0, 2], [1], [3]],
   }
@@ -63,11 +59,7 @@ test "too few tables is a failure that says what would fit" {
 test "every refusal names the fewest tables that are accepted, and the groups that get them" {
   var rng = random.new(each(0..200))
   papers = List.filled_by(rng.between(4, 9), _ => {
-    (cyan, magenta) = (u8(100 + rng.below(35)), u8(100 + rng.below(35)))
-    paper_of(
-      ColorTable.filled_by(grid_with([]), _ => [cyan, magenta, 0, 0]),
-      tolerance: u8(rng.between(5, 9)),
-    )
+    paper_of(two_ink_source(edit rng), tolerance: u8(rng.between(5, 9)))
   })
 
   var refusals = List<List<Group>>()
@@ -124,10 +116,10 @@ test "every plan keeps the rules" (
 test "papers share only if the rounded table suits them" {
   // With 4 bits, the amounts near these are 85 and 102.
   four_bits = Printer { ..roomy, bits: 4 }
-  sharing = make([flat_paper(95, 7), flat_paper(96, 7)], four_bits)
+  sharing = make([cyan_paper(95, 7), cyan_paper(96, 7)], four_bits)
   expect sharing.table_of == [0, 0] and sharing.tables[0].entries[0] == [102, 0, 0, 0]
 
-  papers = [flat_paper(95, 6), flat_paper(96, 7)]
+  papers = [cyan_paper(95, 6), cyan_paper(96, 7)]
   expect make(papers, roomy).table_of == [0, 0]
   expect make(papers, four_bits).table_of == [0, 1]
   expect make(papers, Printer { ..four_bits, max_tables: 1 }) fails TooFewTables {
@@ -137,8 +129,8 @@ test "papers share only if the rounded table suits them" {
 
 test "another paper's limit can keep a shared amount from going up, and that counts" {
   four_bits = Printer { ..roomy, bits: 4 }
-  thin = flat_paper(100, 15, ink_limit: 101)
-  sharing = make([flat_paper(100, 15), thin], four_bits)
+  thin = cyan_paper(100, 15, ink_limit: 101)
+  sharing = make([cyan_paper(100, 15), thin], four_bits)
   expect sharing.table_of == [0, 0] and sharing.tables[0].entries[0] == [85, 0, 0, 0]
-  expect make([flat_paper(100, 14), thin], four_bits).table_of == [0, 1]
+  expect make([cyan_paper(100, 14), thin], four_bits).table_of == [0, 1]
 }

@@ -1,14 +1,9 @@
 import random
-import ./color_table { ColorTable }
-import ./helpers { grid_with, paper_of }
+import ./helpers { grid_with, paper_of, two_ink_source }
 
 test "a search finds the same groups whatever is known, and fits none that's known" {
   var rng = random.new(each(0..20))
-  papers = List.filled_by(8, _ => {
-    (cyan, magenta) = (u8(100 + rng.below(35)), u8(100 + rng.below(35)))
-    paper_of(ColorTable.filled_by(grid_with([]), _ => [cyan, magenta, 0, 0]), tolerance: 7)
-  })
-
+  papers = List.filled_by(8, _ => paper_of(two_ink_source(edit rng), tolerance: 7))
   sharing = Sharing.new(grid_with([]), papers, bits: each(6, 8))
   unable = Sharing { ..sharing, clashes: [] }  // It panics if it has to try any group.
   var known: Known = Map()

@@ -1,6 +1,6 @@
 import ./inks { difference }
 
-// It's in the ticket's words, and in rising order.
+// Lists the storable amounts in rising order, by README.md's formula.
 fn listed(bits: Bits) -> List<Int> {
   count = 2.pow(bits)
   List.filled_by(count, at => (255.0 * F64(at) / F64(count - 1)).round().to_int_clamped(0, 255))
