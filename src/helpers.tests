@@ -4,6 +4,7 @@ import ./color_table { ColorTable }
 import ./grid { Color, Grid, gray }
 import ./inks { InkLimit, Inks, per_ink }
 import ./paper { Paper }
+import ./shipped { ShippedTable }
 
 // Returns a grid with lines at 0, 255 and these levels, which may be in any order.
 pub fn grid_with(inner: [u8]) -> Grid {
@@ -76,6 +77,11 @@ pub fn cyan_paper(
   name: Str = "plain",
 ) -> Paper {
   paper_of(ColorTable.filled_by(grid_with(inner), _ => [cyan, 0, 0, 0]), ink_limit, tolerance, name)
+}
+
+// Returns a shipped table for these papers, whose names have spaces between them.
+pub fn shipping(names: Str, reduced: ColorTable) -> ShippedTable {
+  ShippedTable { papers: names.words().map(name => "{name}"), reduced }
 }
 
 // Checks the rules for white, grays and the ink limit, by what the printer would do.

@@ -1,6 +1,6 @@
 // These go through `plan.make`, to see where each paper ends up.
 import ./grid { white }
-import ./helpers { cyan_paper, grid_with, paper_of, random_source }
+import ./helpers { cyan_paper, grid_with, paper_of, random_source, shipping }
 import ./inks { InkLimit, Inks, no_ink }
 import ./plan { Plan, Printer, TooFewTables }
 import ./shipped { Shipped, ShippedTable }
@@ -11,10 +11,6 @@ fn flat(inks: Inks, inner: [u8] = []) -> ColorTable {
 }
 
 fn cyan(amount: u8) -> ColorTable { flat([amount, 0, 0, 0]) }
-
-fn shipping(names: Str, reduced: ColorTable) -> ShippedTable {
-  ShippedTable { papers: names.words().map(name => "{name}"), reduced }
-}
 
 fn updated(
   papers: [Paper],

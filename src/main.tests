@@ -4,8 +4,9 @@ import server/scenarios {
 }
 import ./color_table { ColorTable }
 import ./grid { gray }
-import ./helpers { blown_up, csv_of, grid_with, separated }
+import ./helpers { blown_up, csv_of, grid_with, separated, shipping }
 import ./inks { Inks }
+import ./shipped { ShippedTable }
 
 const header = "paper,file,ink_limit,tolerance\n"
 
@@ -264,7 +265,7 @@ test "whatever fails, the output is the old one or the new one" with scenarios {
 }
 
 // It's `plain` under a limit of 400, apart from a little more cyan in blue.
-const shipped_plain = `{"grid":[0,255],"tables":[{"papers":["plain","gone"],"entries":[[0,0,0,255],`
+const old_output = `{"grid":[0,255],"tables":[{"papers":["plain","gone"],"entries":[[0,0,0,255],`
   + `[203,197,0,0],[200,0,200,0],[200,0,0,0],[0,200,200,0],[0,200,0,0],[0,0,200,0],[0,0,0,0]]}]}`
   + "\n"
 
@@ -272,19 +273,18 @@ const keeping_command = "{command} --keep old.json"
 
 test "a kept table is written as it was, unless its paper is redone" with scenarios {
   with_papers("plain,plain.csv,400,3", () => {
-    write_file("old.json", shipped_plain)
+    write_file("old.json", old_output)
     expect run_command(keeping_command).exit_code == 0
-    expect read_file("out.json") == shipped_plain.replace(`,"gone"`, "")
+    expect read_file("out.json") == old_output.replace(`,"gone"`, "")
     expect run_command("{keeping_command} --redo plain --redo plain").exit_code == 0
-    expect read_file("out.json")
-      == shipped_plain.replace(`,"gone"`, "").replace("203,197", "200,200")
-    expect read_file("old.json") == shipped_plain
+    expect read_file("out.json") == old_output.replace(`,"gone"`, "").replace("203,197", "200,200")
+    expect read_file("old.json") == old_output
   })
 }
 
 test "each kept paper that's refused is named, with a check and a remedy" with scenarios {
   with_papers("gone,plain.csv,400,2\nplain,plain.csv,399,9", () => {
-    write_file("old.json", shipped_plain)
+    write_file("old.json", old_output)
     expect_refusal(
       keeping_command,
       2,
@@ -301,7 +301,7 @@ test "an edited table can't ink white or tint a gray" with scenarios {
   )
 
   with_papers("plain,plain.csv,400,9", () => {
-    write_file("old.json", shipped_plain.replace(entry, edited))
+    write_file("old.json", old_output.replace(entry, edited))
     expect_refusal(keeping_command, 2, "plain can't keep its table: {failure}. Try --redo plain")
   })
 }
@@ -315,7 +315,7 @@ test "a file that can't be kept is named, with the reason" with scenarios {
       ("203", "256", `"tables[0].entries[1][0]": must be 0 to 255`),
       ("gone", "plain", "the paper plain is named twice"),
     ] {
-      write_file("old.json", shipped_plain.replace(part, edited))
+      write_file("old.json", old_output.replace(part, edited))
       expect_refusal(keeping_command, 2, "\"old.json\": {reason}")
     }
 
@@ -325,7 +325,7 @@ test "a file that can't be kept is named, with the reason" with scenarios {
 
 test "the options have to agree with the kept file" with scenarios {
   with_papers("plain,plain.csv,400,3\nnew,plain.csv,400,3", () => {
-    write_file("old.json", shipped_plain)
+    write_file("old.json", old_output)
     expect_refusal(
       "in --lines 3 --tables 2 -o out.json --keep old.json",
       2,
@@ -343,7 +343,7 @@ test "the options have to agree with the kept file" with scenarios {
 
 test "whatever fails in an update, the output is the old one or the new one" with scenarios {
   with_papers("plain,plain.csv,400,3", () => {
-    write_file("old.json", shipped_plain)
+    write_file("old.json", old_output)
     check_all_or_nothing(keeping_command)
   })
 }
@@ -361,13 +361,16 @@ fn with_entry(take source: ColorTable, node: Int, inks: Inks) -> ColorTable {
 
 fn write_source(name: Str, source: ColorTable) { write_file("in/{name}.csv", csv_of(source)) }
 
-fn stored(names: Str, reduced: ColorTable) -> Text {
-  entries = reduced.entries.map(inks => "[{inks[0]},{inks[1]},{inks[2]},{inks[3]}]").join(",")
-  "\{\"papers\":[{names}],\"entries\":[{entries}]}"
-}
+// Returns the output file that has these tables. It doesn't use the program's own encoder.
+fn output_of(tables: [ShippedTable]) -> Text {
+  levels = tables[0].reduced.grid.levels.map(level => "{level}").join(",")
+  objects = tables.map(each => {
+    names = each.papers.map(name => "\"{name}\"").join(",")
+    entries = each.reduced.entries.map(inks => "[{inks[0]},{inks[1]},{inks[2]},{inks[3]}]")
+    "\{\"papers\":[{names}],\"entries\":[{entries.join(",")}]}"
+  })
 
-fn output_of(tables: [Text]) -> Text {
-  `{"grid":[0,100,255],"tables":[` + tables.join(",") + "]}\n"
+  "\{\"grid\":[{levels}],\"tables\":[{objects.join(",")}]}\n"
 }
 
 const five_levels: List<u8> = [50, 100, 180]
@@ -397,8 +400,8 @@ test "papers are added to shipped tables, and keeping the result changes nothing
       write_source(name, smooth(gain, five_levels))
     }
 
-    gloss = stored(`"gloss","satin"`, smooth(1.3))
-    write_file("shipped.json", output_of([gloss, stored(`"matte"`, smooth(1.6))]))
+    gloss = shipping("gloss satin", smooth(1.3))
+    write_file("shipped.json", output_of([gloss, shipping("matte", smooth(1.6))]))
     expect run_command("in --lines 3 --tables 4 --keep shipped.json --top 1 -o tables.json")
       == CommandResult {
         stdout: """
@@ -424,8 +427,8 @@ test "papers are added to shipped tables, and keeping the result changes nothing
 
     written = output_of([
       gloss,
-      stored(`"luster","matte"`, smooth(1.6)),
-      stored(`"photo"`, with_entry(photo(), 0, [148, 149, 148, 255])),
+      shipping("luster matte", smooth(1.6)),
+      shipping("photo", with_entry(photo(), 0, [148, 149, 148, 255])),
     ])
 
     expect read_file("tables.json") == written
@@ -461,7 +464,8 @@ test "papers are added to shipped tables, and keeping the result changes nothing
   })
 }
 
-fn shipped_plain_table() -> ColorTable {
+// Its pure black is a little short of solid.
+fn smooth_with_pale_black() -> ColorTable {
   with_entry(smooth(2.4, black_share: 1.0), 0, [0, 0, 0, 250])
 }
 
@@ -480,15 +484,15 @@ test "a limit, a tinted gray or a lighter black keeps a new paper out" with scen
     (gloss, matte) = (smooth(1.0), with_entry(smooth(1.6), 13, [2, 2, 2, 115]))
     write_source("gloss", gloss)
     write_source("matte", matte)
-    write_source("plain", shipped_plain_table())
+    write_source("plain", smooth_with_pale_black())
     write_source("thin", gloss)
     write_source("card", smooth(1.6))
     write_source("bond", smooth(2.4, black_share: 1.0))
     write_source("film", with_entry(gloss, 0, [0, 0, 0, 247]))
     write_file("shipped.json", output_of([
-      stored(`"gloss"`, gloss),
-      stored(`"matte"`, matte),
-      stored(`"plain"`, shipped_plain_table()),
+      shipping("gloss", gloss),
+      shipping("matte", matte),
+      shipping("plain", smooth_with_pale_black()),
     ]))
     expect run_command("in --lines 3 --tables 6 --keep shipped.json --top 1 -o tables.json")
       == CommandResult {
@@ -521,9 +525,9 @@ test "a paper whose limit was lowered has to be redone" with scenarios {
     }
 
     write_file("shipped.json", output_of([
-      stored(`"plain"`, shipped_plain_table()),
-      stored(`"matte"`, smooth(1.6)),
-      stored(`"gloss","satin"`, smooth(1.3)),
+      shipping("plain", smooth_with_pale_black()),
+      shipping("matte", smooth(1.6)),
+      shipping("gloss satin", smooth(1.3)),
     ]))
     expect_refusal(
       "in --lines 3 --tables 3 --keep shipped.json -o tables.json",
@@ -555,7 +559,7 @@ test "a kept paper that's alone and over its tolerance is warned of, and stays a
   with_papers("gloss,gloss.csv,720,2\nsatin,satin.csv,700,8", () => {
     write_source("gloss", smooth(1.3, five_levels))
     write_source("satin", smooth(1.34))
-    gloss = stored(`"gloss"`, smooth(1.3))
+    gloss = shipping("gloss", smooth(1.3))
     write_file("shipped.json", output_of([gloss]))
     expect run_command("in --lines 3 --tables 2 --keep shipped.json --top 1 -o tables.json")
       == CommandResult {
@@ -575,7 +579,7 @@ test "a kept paper that's alone and over its tolerance is warned of, and stays a
         stderr: "refit: warning: gloss is over its tolerance, even with a table of its own\n",
       }
 
-    expect read_file("tables.json") == output_of([gloss, stored(`"satin"`, smooth(1.34))])
+    expect read_file("tables.json") == output_of([gloss, shipping("satin", smooth(1.34))])
   })
 }
 
@@ -601,7 +605,7 @@ test "rounding doesn't take an entry over the ink limit" with scenarios {
 
 test "a table that shipped with more bits has to be redone" with scenarios {
   with_papers("plain,plain.csv,400,99", () => {
-    write_file("old.json", shipped_plain)
+    write_file("old.json", old_output)
     expect_refusal(
       "{keeping_command} --bits 4",
       2,
@@ -763,11 +767,6 @@ fn fading(blank_from: u8) -> ColorTable {
   })
 }
 
-fn shipped_file(name: Str, reduced: ColorTable) -> Text {
-  levels = reduced.grid.levels.map(level => "{level}").join(",")
-  "\{\"grid\":[{levels}],\"tables\":[{stored("\"{name}\"", reduced)}]}\n"
-}
-
 // The same inks on a grid that has no line where they run out.
 fn fading_on_three_lines() -> ColorTable {
   ColorTable.filled_by(grid_with([128]), at => fading(240).lookup(at))
@@ -786,14 +785,14 @@ test "grays of colored inks keep them, though the lightest has no ink" with scen
         """,
     }
 
-    expect read_file("tables.json") == shipped_file("photo", fading_on_three_lines())
+    expect read_file("tables.json") == output_of([shipping("photo", fading_on_three_lines())])
   })
 }
 
 test "a kept table may tint a gray with no ink that follows colored ones" with scenarios {
   with_papers("photo,photo.csv,765,8", () => {
     write_source("photo", fading(240))
-    write_file("shipped.json", shipped_file("photo", fading_on_three_lines()))
+    write_file("shipped.json", output_of([shipping("photo", fading_on_three_lines())]))
     expect run_command("in --lines 3 --tables 1 --keep shipped.json --top 1 -o tables.json")
       == CommandResult {
         stdout: """
@@ -820,7 +819,7 @@ test "a kept table can't tint a gray with no ink that follows black-only ones" w
     })
 
     write_source("plain", source)
-    write_file("shipped.json", shipped_file("plain", tinted))
+    write_file("shipped.json", output_of([shipping("plain", tinted)]))
     expect_refusal(
       "in --lines 5 --tables 1 --keep shipped.json --top 0 -o out.json",
       2,
@@ -884,7 +883,7 @@ test "a twin joins a kept table whose pure black was rounded down" with scenario
   with_papers("bond,bond.csv,720,8\ncopy,bond.csv,720,8\nthin,thin.csv,250,8", () => {
     write_source("bond", bond(248))
     write_source("thin", bond(255))
-    write_file("shipped.json", shipped_file("bond", bond(247)))
+    write_file("shipped.json", output_of([shipping("bond", bond(247))]))
     expect run_command(
       "in --lines 2 --tables 1 --bits 6 --keep shipped.json --top 1 -o tables.json"
     )
@@ -913,7 +912,7 @@ test "a paper whose own table would have a darker black gets that table" with sc
   with_papers("bond,bond.csv,720,8\ndark,dark.csv,720,8", () => {
     write_source("bond", bond(248))
     write_source("dark", bond(249))
-    write_file("shipped.json", shipped_file("bond", bond(247)))
+    write_file("shipped.json", output_of([shipping("bond", bond(247))]))
     expect run_command(
       "in --lines 2 --tables 2 --bits 6 --keep shipped.json --top 1 -o tables.json"
     )
