@@ -20,6 +20,19 @@ pub const plain = """
   255,255,255,0,0,3,0
   """
 
+// Its white has a little yellow in it too. Its blue and its red have more than 400 in all.
+pub const news = """
+  r,g,b,c,m,y,k
+  0,0,0,0,0,0,238
+  0,0,255,230,170,0,34
+  0,255,0,204,0,187,0
+  0,255,255,221,0,0,0
+  255,0,0,0,250,250,0
+  255,0,255,0,204,0,0
+  255,255,0,0,0,238,0
+  255,255,255,0,0,3,0
+  """
+
 // It's `plain` under a limit of 400, apart from a little more cyan in blue.
 pub const old_output =
   `{"grid":[0,255],"tables":[{"papers":["plain","gone"],"entries":[[0,0,0,255],`

@@ -3,7 +3,7 @@ import server/scenarios { CommandResult, read_file, run_command, write_file }
 import ../color_table { ColorTable }
 import ../helpers { grid_with }
 import ../main {
-  command, expect_refusal, keeping_command, old_output, smooth, with_papers, write_source,
+  command, expect_refusal, keeping_command, news, old_output, smooth, with_papers, write_source,
 }
 
 // It has 204 of each colored ink that a corner of the cube needs, apart from cyan's own corner.
@@ -214,5 +214,48 @@ test "a table that shipped with more bits has to be redone" with scenarios {
     )
     result = run_command("{keeping_command} --bits 4 --redo plain")
     expect result.exit_code == 0 and result.stdout.contains("Redone: plain (moved 13)\n")
+  })
+}
+
+test "the program's own table is redone for fewer bits, within its limit" with scenarios {
+  with_papers("news,news.csv,400,20", () => {
+    write_file("in/news.csv", news)
+    expect run_command("in --lines 2 --tables 1 -o tables.json") == CommandResult {
+      stdout: """
+        Grid lines: 0 255
+
+        paper  table  ink limit  entries cut  tolerance  worst  mean
+        news       1        400            2         20      0  0.00  white cleared
+
+        """,
+    }
+
+    expect read_file("tables.json")
+      == `{"grid":[0,255],"tables":[{"papers":["news"],"entries":[[0,0,0,238],[210,156,0,34],`
+        + `[204,0,187,0],[221,0,0,0],[0,200,200,0],[0,204,0,0],[0,0,238,0],[0,0,0,0]]}]}`
+        + "\n"
+
+    update = "in --lines 2 --tables 1 --bits 4 --keep tables.json -o out.json"
+    expect_refusal(
+      update,
+      2,
+      "news can't keep its table: it has an amount that can't be stored with this --bits. "
+        + "Try --redo news",
+    )
+    expect run_command("{update} --redo news") == CommandResult {
+      stdout: """
+        Grid lines: 0 255
+        Redone: news (moved 13)
+
+        paper  table  ink limit  entries cut  tolerance  worst  mean
+        news       1        400            2         20     13  2.38  white cleared
+
+        Colors that shift most:
+        paper  shift  rgb      wanted cmyk   printed cmyk
+        news      13  255,0,0  0,200,200,0   0,204,187,0
+        news       6  0,0,255  210,156,0,34  204,153,0,34
+
+        """,
+    }
   })
 }

@@ -1,6 +1,6 @@
 // Bad options and bad files of papers.
 import server/scenarios { run_command, write_file }
-import ../main { command, expect_refusal, header, plain, with_papers }
+import ../main { command, expect_refusal, header, news, plain, with_papers }
 
 test "a printer needs at least two lines and one table" with scenarios {
   with_papers("plain,plain.csv,400,0", () => {
@@ -18,6 +18,13 @@ test "bad input is named, and the last output is kept" with scenarios {
     expect_refusal(command, 2, `"../out.json": isn't a path inside the papers' folder`)
     write_file("in/papers.csv", header)
     expect_refusal(command, 2, `"papers.csv": no papers are listed`)
+  })
+}
+
+test "a missing row is named by its color" with scenarios {
+  with_papers("news,news.csv,400,20", () => {
+    write_file("in/news.csv", news.replace("0,255,255,221,0,0,0\n", ""))
+    expect_refusal(command, 2, `"news.csv": there's no row for the color 0,255,255`)
   })
 }
 
