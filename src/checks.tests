@@ -45,6 +45,6 @@ test "a table that's fitted for a paper can fail only its tolerance" (
   ink_limit: InkLimit,
 ) {
   paper = paper_of(random_source(grid_with(dense), seed), ink_limit, tolerance: 200)
-  failed = first_failed(paper, fit.fitted(grid_with([coarse]), [paper]))
+  failed = first_failed(paper, fit.fitted(grid_with([coarse]), [paper], bits: 8))
   expect failed is none or failed == :tolerance
 }

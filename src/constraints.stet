@@ -7,16 +7,14 @@ import ./storage { Bits, is_most_within, is_storable, nearest }
 pub type Hold = free | black_only | exactly(black: u8)
 
 // The constraints on a table that a group of papers uses. There's a hold for each node.
-pub data Constraints { ink_limit: InkLimit, holds: List<Hold>, bits: Bits = 8 }
+pub data Constraints { ink_limit: InkLimit, holds: List<Hold>, bits: Bits }
 
-pub fn Constraints.new(grid: Grid, group: [Paper]) -> Constraints {
-  claim result.suit(grid, group)
+pub fn Constraints.new(grid: Grid, group: [Paper], bits: Bits) -> Constraints {
+  require group.size > 0
+  claim result.suit(grid, group) and result.bits == bits
 
   // Nothing but the papers' own limits and amounts decides the entry for pure black.
-  claim if group.size > 0 {
-    any paper in group { result.ink_limit == paper.ink_limit }
-  }
-
+  claim any paper in group { result.ink_limit == paper.ink_limit }
   claim every paper in group {
     if paper.pure_black() is some(amount) { result.holds[0] is :exactly(held) and held >= amount }
   }
@@ -25,7 +23,7 @@ pub fn Constraints.new(grid: Grid, group: [Paper]) -> Constraints {
     any paper in group { paper.pure_black() == held }
   }
 
-  ink_limit = group.map(paper => paper.ink_limit).min() else 1020
+  ink_limit = group.map(paper => paper.ink_limit).min() else panic("the group has a paper")
 
   var holds = List.filled(grid.node_count(), Hold.free)
   for level in 0..256 {
@@ -41,7 +39,7 @@ pub fn Constraints.new(grid: Grid, group: [Paper]) -> Constraints {
 
   if pure_black(group) is some(amount) { holds[grid.gray_node(0)] = :exactly(amount) }
   holds[grid.gray_node(grid.levels.size - 1)] = :exactly(0)
-  Constraints { ink_limit, holds }
+  Constraints { ink_limit, holds, bits }
 }
 
 // True if these constraints are strict enough for every paper in the group.

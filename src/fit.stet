@@ -5,11 +5,12 @@ import ./grid { Grid }
 import ./inks { per_ink }
 import ./least_squares { Equations }
 import ./paper { Paper, Sample }
-import ./storage { Bits, are_storable }
+import ./storage { Bits, are_storable, full_bits }
 
-// Returns a quick table, which copies what the paper wants at each node.
+// Returns a quick table, which copies what the paper wants at each node. It's for judging a grid,
+// which doesn't depend on the printer's bits.
 pub fn sampled(grid: Grid, paper: Paper) -> ColorTable {
-  sampled_within(Constraints.new(grid, [paper]), grid, paper)
+  sampled_within(Constraints.new(grid, [paper], full_bits), grid, paper)
 }
 
 fn sampled_within(constraints: Constraints, grid: Grid, paper: Paper) -> ColorTable {
@@ -23,44 +24,50 @@ fn sampled_within(constraints: Constraints, grid: Grid, paper: Paper) -> ColorTa
   ColorTable { grid, entries }
 }
 
-// The search gives up after this many rounds in a row that don't lower the worst error.
-const patience = 40
-
-// Returns a table for these papers to share, or for one to have alone.
-pub fn fitted(grid: Grid, group: [Paper], bits: Bits = 8) -> ColorTable {
+// Returns a table for these papers to share, or for one to have alone. For a printer with fewer
+// bits, that's their full table with its amounts rounded. If it's then outside a tolerance, they're
+// fitted again with just the amounts that can be stored, and get whichever table is closer.
+pub fn fitted(grid: Grid, group: [Paper], bits: Bits) -> ColorTable {
   require group.size > 0
   claim result.grid == grid and are_storable(result.entries, bits)
   claim every paper in group { paper.is_protected_by(result) }
   claim every paper in group { paper.keeps_pure_black(result.entry(0, 0, 0), group, bits) }
 
-  best_stored(Constraints { ..Constraints.new(grid, group), bits }, grid, group)
-}
+  full = fitted_in_rounds(Constraints.new(grid, group, full_bits), grid, group)
+  if bits == full_bits { return full }
 
-// Fits with 8 bits, and rounds that table to the amounts that the printer can store. If it's then
-// outside a tolerance, it fits again with just those amounts, and takes whichever is closer.
-fn best_stored(constraints: Constraints, grid: Grid, group: [Paper]) -> ColorTable {
-  require constraints.holds.size == grid.node_count()
-  claim result.grid == grid and constraints.allow_all(result.entries)
-
-  if constraints.bits == 8 { return best_within(constraints, grid, group) }
-
-  usual = best_within(Constraints { ..constraints, bits: 8 }, grid, group)
-  entries = List.filled_by(grid.node_count(), node => constraints.apply(node, usual.entries[node]))
-  rounded = ColorTable { grid, entries }
+  constraints = Constraints.new(grid, group, bits)
+  rounded = rounded_within(constraints, full)
   excess = excess_in(rounded, group)
   if excess < 1.0 { return rounded }
 
-  again = best_within(constraints, grid, group)
+  again = fitted_in_rounds(constraints, grid, group)
   if excess_in(again, group) < excess { again } else { rounded }
+}
+
+fn rounded_within(constraints: Constraints, full: ColorTable) -> ColorTable {
+  require constraints.holds.size == full.entries.size
+  claim result.grid == full.grid and constraints.allow_all(result.entries)
+
+  entries = List.filled_by(full.entries.size, node => constraints.apply(node, full.entries[node]))
+  ColorTable { grid: full.grid, entries }
 }
 
 fn excess_in(reduced: ColorTable, group: [Paper]) -> F64 {
   worst_excess(group, group.map(paper => paper.errors_in(reduced)))
 }
 
+// The fit gives up after this many rounds in a row that don't lower the worst error.
+const patience = 40
+
+// A round only adds weight to entries whose excess is above this share of the worst. Adding it to
+// every miss would favor none of them, in a table that has many. The share has to be below 1, or
+// even the worst would get none. Its exact value is a choice, and another gives other tables.
+const worst_share = 0.8
+
 // It starts with the table that's closest on average. While that's outside a tolerance, each round
 // adds weight to the worst entries and fits again, which gives up some of the average for them.
-fn best_within(constraints: Constraints, grid: Grid, group: [Paper]) -> ColorTable {
+fn fitted_in_rounds(constraints: Constraints, grid: Grid, group: [Paper]) -> ColorTable {
   require constraints.holds.size == grid.node_count()
   claim result.grid == grid and constraints.allow_all(result.entries)
 
@@ -78,15 +85,10 @@ fn best_within(constraints: Constraints, grid: Grid, group: [Paper]) -> ColorTab
     excess = worst_excess(group, errors)
     if excess < best_excess { (best, best_excess, best_round) = (reduced, excess, round) }
     if excess < 1.0 { break }
+
+    bar = max(1.0, worst_share * excess)
     for at, paper in group {
-      add_misses(
-        edit equations,
-        edit misses[at],
-        paper,
-        reduced,
-        errors[at],
-        max(1.0, 0.8 * excess),
-      )
+      add_misses(edit equations, edit misses[at], paper, reduced, errors[at], bar)
     }
   }
 

@@ -36,19 +36,19 @@ test "a fitted table protects white, grays and the limit for every paper in it" 
   ink_limits: [InkLimit; 2],
 ) {
   group = [0, 1].map(at => paper_of(random_source(grid_with(dense[at]), seeds[at]), ink_limits[at]))
-  reduced = fitted(grid_with(coarse), group)
+  reduced = fitted(grid_with(coarse), group, bits: 8)
   for paper in group { expect_protected(paper, reduced) }
 }
 
 test "a source that fits on the grid is kept exactly" (inner: [u8; 3], seed: u8, limit: InkLimit) {
   paper = paper_of(random_source(grid_with(inner), seed), limit)
-  expect paper.tolerates(fitted(grid_with(inner), [paper]))
+  expect paper.tolerates(fitted(grid_with(inner), [paper], bits: 8))
 }
 
 test "a gray made of colored inks keeps them, though they round to nothing near white" {
   composite = paper_of(ColorTable.filled_by(grid_with([128]), at => [(255 - at.red) / 4; 4]))
   expect composite.source.lookup(gray(254)) == [0, 0, 0, 0]
-  expect fitted(grid_with([128]), [composite]).lookup(gray(128)) == [31, 31, 31, 31]
+  expect fitted(grid_with([128]), [composite], bits: 8).lookup(gray(128)) == [31, 31, 31, 31]
 }
 
 type GrayKind = blank | black_ink | colored
@@ -84,7 +84,7 @@ test "a gray that the source prints with black ink alone gets no color, whatever
   coarse: [u8; 2],
 ) {
   paper = paper_with_grays(kinds + [GrayKind.blank])
-  reduced = fitted(grid_with(coarse), [paper])
+  reduced = fitted(grid_with(coarse), [paper], bits: 8)
   for level in 0..256 {
     inks = paper.source.lookup(gray(u8(level)))
     if inks[..3] == [0, 0, 0] and inks[3] > 0 {
@@ -104,24 +104,27 @@ fn steep_paper(solid: u8, ink_limit: InkLimit = 1020, cyan: u8 = 0) -> Paper {
 
 test "pure black isn't lightened, alone or in a shared table" {
   coarse = grid_with([])
-  expect fitted(coarse, [steep_paper(240)]).lookup(gray(0)) == [0, 0, 0, 240]
-  expect fitted(coarse, [steep_paper(240), steep_paper(250)]).lookup(gray(0)) == [0, 0, 0, 250]
+  expect fitted(coarse, [steep_paper(240)], bits: 8).lookup(gray(0)) == [0, 0, 0, 240]
+  expect fitted(coarse, [steep_paper(240), steep_paper(250)], bits: 8).lookup(gray(0))
+    == [0, 0, 0, 250]
 }
 
 test "pure black is cut to the table's limit, whichever paper that comes from" {
   coarse = grid_with([])
   (solid, thin) = (steep_paper(240), steep_paper(100, ink_limit: 200))
-  expect fitted(coarse, [steep_paper(240, ink_limit: 239)]).lookup(gray(0)) == [0, 0, 0, 239]
-  expect fitted(coarse, [steep_paper(240, ink_limit: 240)]).lookup(gray(0)) == [0, 0, 0, 240]
-  expect fitted(coarse, [solid, thin]).lookup(gray(0)) == [0, 0, 0, 200]
-  expect fitted(coarse, [thin, solid]).lookup(gray(0)) == [0, 0, 0, 200]
+  expect fitted(coarse, [steep_paper(240, ink_limit: 239)], bits: 8).lookup(gray(0))
+    == [0, 0, 0, 239]
+  expect fitted(coarse, [steep_paper(240, ink_limit: 240)], bits: 8).lookup(gray(0))
+    == [0, 0, 0, 240]
+  expect fitted(coarse, [solid, thin], bits: 8).lookup(gray(0)) == [0, 0, 0, 200]
+  expect fitted(coarse, [thin, solid], bits: 8).lookup(gray(0)) == [0, 0, 0, 200]
 }
 
 test "a rich black in a shared table doesn't change the pure one" {
   coarse = grid_with(each([], [64]))
   (pure, rich) = (steep_paper(200), steep_paper(each(100, 255), cyan: 60))
-  expect fitted(coarse, [pure, rich]).lookup(gray(0)) == [0, 0, 0, 200]
-  expect fitted(coarse, [rich, pure]).lookup(gray(0)) == [0, 0, 0, 200]
+  expect fitted(coarse, [pure, rich], bits: 8).lookup(gray(0)) == [0, 0, 0, 200]
+  expect fitted(coarse, [rich, pure], bits: 8).lookup(gray(0)) == [0, 0, 0, 200]
 }
 
 test "the average gives way to bring one entry within the tolerance" {
@@ -132,7 +135,7 @@ test "the average gives way to bring one entry within the tolerance" {
   })
 
   paper = paper_of(source, tolerance: 12)
-  expect paper.tolerates(fitted(grid_with([128]), [paper]))
+  expect paper.tolerates(fitted(grid_with([128]), [paper], bits: 8))
 }
 
 // Returns a paper that's within `noise` of the hidden table. It's nearly always on the high side,
@@ -156,7 +159,7 @@ test "two papers share when a table exists that has one step to spare" {
 
   hidden.entries[26] = [0, 0, 0, 0]
   group = [noisy_paper(hidden, 3, edit rng), noisy_paper(hidden, 8, edit rng)]
-  reduced = fitted(hidden.grid, group)
+  reduced = fitted(hidden.grid, group, bits: 8)
   for paper in group { expect paper.tolerates(reduced) }
 }
 
@@ -182,7 +185,7 @@ test "a paper shares a table that has two steps to spare, however the others out
   group = List.filled(copies, paper_beside(hidden, dense, 2 + rng.below(10), slack: 2))
     + [paper_beside(hidden, sparse, -2 - rng.below(10), slack: 2)]
   for paper in group { expect paper.tolerates(hidden) }
-  reduced = fitted(coarse, group)
+  reduced = fitted(coarse, group, bits: 8)
   for paper in group { expect paper.tolerates(reduced) }
 }
 
@@ -224,7 +227,8 @@ test "with fewer bits, a table is the usual one rounded, unless that misses and 
     paper_of(random_source(grid_with(dense[at]), seeds[at]), ink_limits[at], tolerance)
   })
 
-  (usual, reduced) = (fitted(grid_with([coarse]), group), fitted(grid_with([coarse]), group, bits))
+  (usual, reduced) =
+    (fitted(grid_with([coarse]), group, bits: 8), fitted(grid_with([coarse]), group, bits))
   limit = ink_limits[..group.size].min() else panic("there's a paper")
   rounded = ColorTable {
     ..usual,

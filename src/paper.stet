@@ -4,7 +4,7 @@ import ./color_table { ColorTable, gray_prints_as_stored }
 import ./grid { Color, Grid, gray, node_has_lines, white }
 import ./inks { InkLimit, Inks, black, difference, is_black_only, limited, no_ink, total }
 import ./interpolation
-import ./storage { Bits, is_most_within, is_storable, nearest, rounded_up }
+import ./storage { Bits, full_bits, is_most_within, is_storable, nearest, rounded_up }
 
 pub data Paper {
   name: Text,
@@ -187,7 +187,7 @@ pub fn Paper.clashes_with(self, other: Paper, grid: Grid, bits: Bits) -> Bool {
   }
 
   // A node's own color is printed with just its entry, which has to be storable too.
-  if bits == 8 { return false }
+  if bits == full_bits { return false }
   levels = grid.levels.filter(level => @source.grid.levels.has(level))
   for red in levels {
     for green in levels {

@@ -100,7 +100,9 @@ test "nine in ten smooth sources that some grid holds exactly come out within on
   for _ in 0..10 {
     hidden = grid_with(rng.sample(dense.levels[1..32], count - 2))
     paper = paper_of(blown_up(smooth_table(hidden, edit rng), dense), tolerance: 1)
-    if not paper.tolerates(fit.fitted(choose_grid([paper], count), [paper])) { misses += 1 }
+    if not paper.tolerates(fit.fitted(choose_grid([paper], count), [paper], bits: 8)) {
+      misses += 1
+    }
   }
 
   expect misses <= 1

@@ -14,7 +14,7 @@ import ./storage { Bits, are_storable, is_most_within, nearest }
 
 pub type TableCount = Int where it >= 1
 
-pub data Printer { lines: LineCount, max_tables: TableCount, bits: Bits = 8 }
+pub data Printer { lines: LineCount, max_tables: TableCount, bits: Bits }
 
 pub data Plan {
   grid: Grid,

@@ -4,7 +4,7 @@ import ./helpers {
 }
 import ./inks { InkLimit }
 
-const roomy = Printer { lines: 2, max_tables: 9 }
+const roomy = Printer { lines: 2, max_tables: 9, bits: 8 }
 
 test "papers share right up to the edge of their tolerances" {
   sharing = make([cyan_paper(100, 2), cyan_paper(110, 8)], roomy)
@@ -26,7 +26,7 @@ test "a shared table has the lower limit, and what that costs the other paper co
 }
 
 test "sources with different levels can share" {
-  three_lines = Printer { lines: 3, max_tables: 1 }
+  three_lines = Printer { lines: 3, max_tables: 1, bits: 8 }
   expect make([cyan_paper(9, 0), cyan_paper(9, 0, inner: [200])], three_lines).table_of == [0, 0]
 }
 
@@ -41,7 +41,7 @@ fn ramp_paper(most: Int, step: Int) -> Paper {
 test "a paper with few entries shares with one that has many" {
   // A ramp from 108 is within 9 of both.
   papers = [ramp_paper(100, step: 8), ramp_paper(116, step: 255)]
-  expect make(papers, Printer { lines: 2, max_tables: 1 }).table_of == [0, 0]
+  expect make(papers, Printer { lines: 2, max_tables: 1, bits: 8 }).table_of == [0, 0]
 }
 
 test "identical papers don't share a table that's outside their tolerance" {
@@ -51,7 +51,7 @@ test "identical papers don't share a table that's outside their tolerance" {
 
 test "too few tables is a failure that says what would fit" {
   papers = [cyan_paper(10, 1), cyan_paper(50, 1), cyan_paper(11, 1), cyan_paper(90, 1)]
-  expect make(papers, Printer { lines: 2, max_tables: 2 }) fails TooFewTables {
+  expect make(papers, Printer { lines: 2, max_tables: 2, bits: 8 }) fails TooFewTables {
     groups: [[0, 2], [1], [3]],
   }
 }
@@ -64,7 +64,7 @@ test "every refusal names the fewest tables that are accepted, and the groups th
 
   var refusals = List<List<Group>>()
   for max_tables in 1..=papers.size {
-    chosen = make(papers, Printer { lines: 2, max_tables }) catch TooFewTables(e) {
+    chosen = make(papers, Printer { lines: 2, max_tables, bits: 8 }) catch TooFewTables(e) {
       expect refusals.size == max_tables - 1  // No smaller printer was accepted.
       refusals.push(e.groups)
       continue
@@ -97,7 +97,7 @@ test "every plan keeps the rules" (
     paper_of(source, recipe.ink_limit, recipe.tolerance)
   })
 
-  chosen = make(papers, Printer { lines, max_tables }) catch TooFewTables(e) {
+  chosen = make(papers, Printer { lines, max_tables, bits: 8 }) catch TooFewTables(e) {
     expect max_tables < e.groups.size <= papers.size
     return
   }

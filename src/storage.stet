@@ -4,6 +4,9 @@ import ./inks { InkLimit, Inks, black, is_black_only, per_ink, total }
 // How many bits the printer has for each amount.
 pub type Bits = Int where 1 <= it <= 8
 
+// With this many, every amount from 0 to 255 can be stored.
+pub const full_bits: Bits = 8
+
 // True if 255 * step / (2^bits - 1) is less than a half from this amount.
 spec fn is_amount_at(amount: Int, step: Int, bits: Bits) -> Bool {
   last = (1 << bits) - 1
@@ -40,7 +43,7 @@ fn amounts_around(amount: u8, bits: Bits) -> (u8, u8) {
     }
   }
 
-  if bits == 8 { return (amount, amount) }  // The searches ask this millions of times.
+  if bits == full_bits { return (amount, amount) }  // The searches ask this millions of times.
 
   last = (1 << bits) - 1  // The printer's steps run from 0 for no ink to this for solid.
   step = Int(amount) * last / 255
@@ -89,7 +92,7 @@ pub fn stored(inks: Inks, limit: InkLimit, bits: Bits) -> Inks {
   require total(inks) <= limit
   claim total(result) <= limit
   claim every ink in 0..4 { is_storable(result[ink], bits) }
-  claim if bits == 8 { result == inks }
+  claim if bits == full_bits { result == inks }
 
   // Black on its own only falls short of the nearest amount when the limit has room for no more.
   claim if is_black_only(inks) {
