@@ -1,10 +1,10 @@
 // A paper type, and how far a table strays from what that paper wants.
 import parallel
 import ./color_table { ColorTable, gray_prints_as_stored }
-import ./grid { Color, Grid, gray, node_has_lines, white }
+import ./grid { Color, gray, node_has_lines, white }
 import ./inks { InkLimit, Inks, black, difference, is_black_only, limited, no_ink, total }
 import ./interpolation
-import ./storage { Bits, full_bits, is_most_within, is_storable, nearest, rounded_up }
+import ./storage { Bits, is_most_within, is_storable, nearest }
 
 pub data Paper {
   name: Text,
@@ -175,37 +175,4 @@ pub fn Paper.tolerates(self, reduced: ColorTable) -> Bool {
   }
 
   true
-}
-
-// Returns true if the two want inks so far apart, at an entry that both have, that no table on this
-// grid could suit them both.
-pub fn Paper.clashes_with(self, other: Paper, grid: Grid, bits: Bits) -> Bool {
-  if @source.grid.levels != other.source.grid.levels { return false }
-  reach = Int(@tolerance) + other.tolerance
-  for node in 0..@sample_count() {
-    if difference(@sample(node).wanted, other.sample(node).wanted) > reach { return true }
-  }
-
-  // A node's own color is printed with just its entry, which has to be storable too.
-  if bits == full_bits { return false }
-  levels = grid.levels.filter(level => @source.grid.levels.has(level))
-  for red in levels {
-    for green in levels {
-      if levels.any(blue => not @can_agree_on(Color { red, green, blue }, other, bits)) {
-        return true
-      }
-    }
-  }
-
-  false
-}
-
-// True if each ink has a storable amount that's within both papers' tolerances for this color.
-fn Paper.can_agree_on(self, color: Color, other: Paper, bits: Bits) -> Bool {
-  (own, others) = (@wanted(color), other.wanted(color))
-  [0, 1, 2, 3].all(ink => {
-    least = max(Int(own[ink]) - @tolerance, Int(others[ink]) - other.tolerance)
-    most = min(Int(own[ink]) + @tolerance, Int(others[ink]) + other.tolerance)
-    rounded_up(u8(max(least, 0)), bits) <= most
-  })
 }

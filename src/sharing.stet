@@ -2,6 +2,7 @@
 part proofs/sharing
 
 import parallel
+import ./clashes { clash }
 import ./fit
 import ./grid { Grid }
 import ./grouping { Group, Search }
@@ -12,8 +13,7 @@ pub type Sharing { grid: Grid, papers: List<Paper>, bits: Bits, clashes: List<Li
 
 pub fn Sharing.new(grid: Grid, take papers: List<Paper>, bits: Bits) -> Sharing {
   // Most pairs are plainly too different, which is much quicker to see than that a fit fails.
-  clashes =
-    parallel.map(papers, paper => papers.map(other => paper.clashes_with(other, grid, bits)))
+  clashes = parallel.map(papers, paper => papers.map(other => clash(paper, other, grid, bits)))
   Sharing { grid, papers, bits, clashes }
 }
 
