@@ -4,6 +4,7 @@ import ./color_table { ColorTable }
 import ./grid { gray, white }
 import ./inks { is_black_only, no_ink, total }
 import ./paper { Paper }
+import ./rules
 
 pub table Check | failure: LogLine {
   bits          | "it has an amount that can't be stored with this --bits"
@@ -16,14 +17,14 @@ pub table Check | failure: LogLine {
 // Tries the four checks that depend on the paper, which are all but `bits`. The tolerance comes
 // last, so if that's the answer, the table fails none of the others.
 pub fn first_failed(paper: Paper, reduced: ColorTable) -> Check? {
-  claim (result is none or result == :tolerance) == paper.prints_safely_with(reduced)
+  claim (result is none or result == :tolerance) == rules.prints_safely(paper, reduced)
   claim (result is none)
-    == (paper.prints_safely_with(reduced) and paper.is_within_tolerance(reduced))
+    == (rules.prints_safely(paper, reduced) and rules.is_within_tolerance(paper, reduced))
 
   if reduced.lookup(white) != no_ink { return :white }
   for level in 0..256 {
     invariant every done: u8 {
-      if done < level { paper.keeps_gray_with(reduced, done) }
+      if done < level { rules.keeps_gray(paper, reduced, done) }
     }
 
     is_pure = paper.source.has_black_only_gray(u8(level))

@@ -2,6 +2,7 @@
 import ./grid { Grid }
 import ./inks { InkLimit, Inks, black, is_black_only, limited, total }
 import ./paper { Paper }
+import ./rules
 import ./storage { Bits, is_most_within, is_storable, nearest }
 
 pub type Hold = free | black_only | exactly(black: u8)
@@ -16,11 +17,13 @@ pub fn Constraints.new(grid: Grid, group: [Paper], bits: Bits) -> Constraints {
   // Nothing but the papers' own limits and amounts decides the entry for pure black.
   claim any paper in group { result.ink_limit == paper.ink_limit }
   claim every paper in group {
-    if paper.pure_black() is some(amount) { result.holds[0] is :exactly(held) and held >= amount }
+    if rules.pure_black(paper) is some(amount) {
+      result.holds[0] is :exactly(held) and held >= amount
+    }
   }
 
   claim if result.holds[0] is :exactly(held) {
-    any paper in group { paper.pure_black() == held }
+    any paper in group { rules.pure_black(paper) == held }
   }
 
   ink_limit = group.map(paper => paper.ink_limit).min() else panic("the group has a paper")
@@ -80,10 +83,10 @@ pub spec fn Constraints.allow_all(self, entries: [Inks]) -> Bool {
 // it. A fit would otherwise lighten text to help the colors around it.
 fn pure_black(group: [Paper]) -> u8? {
   claim every paper in group {
-    if paper.pure_black() is some(amount) { result is some(most) and most >= amount }
+    if rules.pure_black(paper) is some(amount) { result is some(most) and most >= amount }
   }
 
-  claim result is none or any paper in group { paper.pure_black() == result }
+  claim result is none or any paper in group { rules.pure_black(paper) == result }
 
   blacks = group.map(paper => paper.source.entries[0])
   blacks.filter(inks => is_black_only(inks)).map(inks => inks[black]).max()

@@ -5,6 +5,7 @@ import ./grid { Grid }
 import ./inks { per_ink }
 import ./least_squares { Equations }
 import ./paper { Paper, Sample }
+import ./rules
 import ./storage { Bits, are_storable, full_bits }
 
 // Returns a quick table, which copies what the paper wants at each node. It's for judging a grid,
@@ -30,8 +31,10 @@ fn sampled_within(constraints: Constraints, grid: Grid, paper: Paper) -> ColorTa
 pub fn fitted(grid: Grid, group: [Paper], bits: Bits) -> ColorTable {
   require group.size > 0
   claim result.grid == grid and are_storable(result.entries, bits)
-  claim every paper in group { paper.is_protected_by(result) }
-  claim every paper in group { paper.keeps_pure_black(result.entry(0, 0, 0), group, bits) }
+  claim every paper in group { rules.is_protected(paper, result) }
+  claim every paper in group {
+    rules.keeps_pure_black(paper, result.entry(0, 0, 0), group, bits)
+  }
 
   full = fitted_in_rounds(Constraints.new(grid, group, full_bits), grid, group)
   if bits == full_bits { return full }

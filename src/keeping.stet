@@ -5,6 +5,7 @@ import ./grid { gray }
 import ./grouping { Group }
 import ./inks { black }
 import ./paper { Paper }
+import ./rules
 import ./shipped { Update }
 import ./storage { Bits, are_storable, is_most_within, nearest }
 
@@ -17,9 +18,9 @@ pub data Misfit { paper: Int, check: Check }
 // It's safe for each of its papers, and those that share it are within their tolerances.
 pub spec fn KeptTable.suits(self, papers: [Paper]) -> Bool {
   every at in @group {
-    0 <= at < papers.size
-      and papers[at].prints_safely_with(@reduced)
-      and every other in @group { other == at or papers[at].is_within_tolerance(@reduced) }
+    0 <= at < papers.size and rules.prints_safely(papers[at], @reduced) and every other in @group {
+      other == at or rules.is_within_tolerance(papers[at], @reduced)
+    }
   }
 }
 
@@ -50,7 +51,7 @@ spec fn fails_a_check(paper: Paper, reduced: ColorTable, bits: Bits) -> Bool {
 }
 
 spec fn passes(paper: Paper, reduced: ColorTable) -> Bool {
-  paper.prints_safely_with(reduced) and paper.is_within_tolerance(reduced)
+  rules.prints_safely(paper, reduced) and rules.is_within_tolerance(paper, reduced)
 }
 
 // Returns the tables that have a kept paper, in the order that they were shipped in. Their
@@ -65,7 +66,7 @@ pub fn kept_tables(papers: [Paper], update: Update, bits: Bits) -> List<KeptTabl
 
   claim if succeeds {
     every each in result, at in each.group {
-      update.keeps(papers[at].name) or papers[at].is_black_enough_with(each.reduced, bits)
+      update.keeps(papers[at].name) or rules.is_black_enough(papers[at], each.reduced, bits)
     }
   }
 
@@ -145,7 +146,7 @@ fn with_new_papers(
       and each.suits(papers)
       and (every at in kept[position].group { each.group.has(at) })
       and every at in each.group {
-        kept[position].group.has(at) or papers[at].is_black_enough_with(each.reduced, bits)
+        kept[position].group.has(at) or rules.is_black_enough(papers[at], each.reduced, bits)
       }
   }
 
@@ -160,7 +161,7 @@ fn with_new_papers(
 
   prove every position in open {
     0 <= position < kept.size and every at in kept[position].group {
-      papers[at].is_within_tolerance(kept[position].reduced)
+      rules.is_within_tolerance(papers[at], kept[position].reduced)
     }
   }
 
@@ -203,7 +204,7 @@ fn best_table(paper: Paper, kept: [KeptTable], open: [Int], bits: Bits) -> Int? 
 }
 
 spec fn may_join(paper: Paper, reduced: ColorTable, bits: Bits) -> Bool {
-  passes(paper, reduced) and paper.is_black_enough_with(reduced, bits)
+  passes(paper, reduced) and rules.is_black_enough(paper, reduced, bits)
 }
 
 fn can_join(paper: Paper, reduced: ColorTable, bits: Bits) -> Bool {
@@ -211,7 +212,7 @@ fn can_join(paper: Paper, reduced: ColorTable, bits: Bits) -> Bool {
 
   proof entries_print_exactly(paper.source, 0, 0, 0)
   own = storage.stored(paper.wanted(gray(0)), paper.ink_limit, bits)
-  prove if paper.pure_black() is some(amount) {
+  prove if rules.pure_black(paper) is some(amount) {
     own[black] <= nearest(amount, bits)
       and (own[black] == nearest(amount, bits) or is_most_within(own[black], paper.ink_limit, bits))
   }

@@ -6,8 +6,9 @@ import ./grid { Color, Grid, gray, white }
 import ./grouping { Group }
 import ./inks { black, is_black_only, no_ink, total }
 import ./keeping { CantKeep, KeptTable }
-import ./paper { Paper, protected_prints_safely }
+import ./paper { Paper }
 import ./placement { LineCount }
+import ./rules { protected_prints_safely }
 import ./sharing { Sharing }
 import ./shipped { Update }
 import ./storage { Bits, are_storable, is_most_within, nearest }
@@ -77,7 +78,8 @@ pub fn make(papers: [Paper], printer: Printer, update: Update? = none) -> Plan u
     every at, paper in papers {
       position = result.table_of[at]
       if result.tables[position].lookup(gray(0)) returns printed {
-        if paper.pure_black() is some(amount) and not result.keeps_table(position, papers, update) {
+        if rules.pure_black(paper) is some(amount)
+            and not result.keeps_table(position, papers, update) {
           is_black_only(printed)
             and (printed[black] >= nearest(amount, printer.bits) or any other, sharer in papers {
               result.table_of[other] == position
@@ -85,7 +87,7 @@ pub fn make(papers: [Paper], printer: Printer, update: Update? = none) -> Plan u
             })
             and any other, sharer in papers {
               result.table_of[other] == position
-                and sharer.pure_black() is some(most)
+                and rules.pure_black(sharer) is some(most)
                 and printed[black] <= nearest(most, printer.bits)
             }
         }
@@ -98,7 +100,7 @@ pub fn make(papers: [Paper], printer: Printer, update: Update? = none) -> Plan u
     every at, paper in papers {
       position = result.table_of[at]
       if result.keeps_table(position, papers, update) and not asked.keeps(paper.name) {
-        paper.is_black_enough_with(result.tables[position], printer.bits)
+        rules.is_black_enough(paper, result.tables[position], printer.bits)
       }
     }
   }
@@ -123,7 +125,7 @@ pub fn make(papers: [Paper], printer: Printer, update: Update? = none) -> Plan u
   claim if succeeds {
     every at in 0..papers.size, other in 0..papers.size {
       if at != other and result.table_of[at] == result.table_of[other] {
-        papers[at].is_within_tolerance(result.tables[result.table_of[at]])
+        rules.is_within_tolerance(papers[at], result.tables[result.table_of[at]])
       }
     }
   }
@@ -150,11 +152,14 @@ pub fn make(papers: [Paper], printer: Printer, update: Update? = none) -> Plan u
     suits(tables[position], papers, groups[position], printer.bits)
   }
 
-  prove every at in 0..papers.size { papers[at].prints_safely_with(tables[table_of[at]]) } by {
+  prove every at in 0..papers.size { rules.prints_safely(papers[at], tables[table_of[at]]) } by {
     protected_prints_safely(papers[at], tables[table_of[at]])
   }
 
-  prove every at, paper in papers, level: u8 { paper.keeps_gray_with(tables[table_of[at]], level) }
+  prove every at, paper in papers, level: u8 {
+    rules.keeps_gray(paper, tables[table_of[at]], level)
+  }
+
   prove every at, paper in papers, color: Color {
     if tables[table_of[at]].lookup(color) returns printed { total(printed) <= paper.ink_limit + 2 }
   } by {
@@ -169,7 +174,8 @@ pub fn make(papers: [Paper], printer: Printer, update: Update? = none) -> Plan u
 
   prove every at, paper in papers {
     table_of[at] < kept.size
-      or paper.keeps_pure_black(
+      or rules.keeps_pure_black(
+        paper,
         tables[table_of[at]].entry(0, 0, 0),
         groups[table_of[at]].map(other => papers[other]),
         printer.bits,
@@ -249,13 +255,14 @@ spec fn suits(reduced: ColorTable, papers: [Paper], group: Group, bits: Bits) ->
   are_storable(reduced.entries, bits)
     and (every at in group { 0 <= at < papers.size })
     and every at in group {
-      papers[at].is_protected_by(reduced)
-        and papers[at].keeps_pure_black(
+      rules.is_protected(papers[at], reduced)
+        and rules.keeps_pure_black(
+          papers[at],
           reduced.entry(0, 0, 0),
           group.map(other => papers[other]),
           bits,
         )
-        and if group.size > 1 { papers[at].is_within_tolerance(reduced) }
+        and if group.size > 1 { rules.is_within_tolerance(papers[at], reduced) }
     }
 }
 

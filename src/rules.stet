@@ -1,0 +1,103 @@
+// The rules that a table has to keep for a paper. These are only for claims, and are named there
+// in full, as in `rules.prints_safely`, which tells them from the code that they judge.
+import ./color_table { ColorTable, gray_prints_as_stored }
+import ./grid { Color, gray, white }
+import ./inks { Inks, black, is_black_only, limited, no_ink, total }
+import ./interpolation
+import ./paper { Paper }
+import ./storage { Bits, is_most_within, is_storable, nearest }
+
+// What the paper wants where these three lines of its source cross.
+pub spec fn wanted_at(paper: Paper, red: Int, green: Int, blue: Int) -> Inks {
+  require paper.source.grid.has_lines(red, green, blue)
+
+  last = paper.source.grid.levels.size - 1
+  if red == last and green == last and blue == last { return [0, 0, 0, 0] }
+  limited(paper.source.entry(red, green, blue), paper.ink_limit)
+}
+
+// The largest difference in any one ink between what's printed for a color and what's wanted.
+pub spec fn shift(reduced: ColorTable, color: Color, wanted: Inks) -> Int {
+  opaque
+
+  gaps = [0, 1, 2, 3].map(ink => (interpolation.printed(reduced, color, ink) - wanted[ink]).abs())
+  max(max(gaps[0], gaps[1]), max(gaps[2], gaps[3]))
+}
+
+// The rule for tolerances, which covers every source entry.
+pub spec fn is_within_tolerance(paper: Paper, reduced: ColorTable) -> Bool {
+  size = paper.source.grid.levels.size
+  every red in 0..size, green in 0..size, blue in 0..size {
+    shift(reduced, paper.source.grid.crossing(red, green, blue), wanted_at(paper, red, green, blue))
+      <= paper.tolerance
+  }
+}
+
+// The rules for white, grays and the ink limit, as they apply to a table's entries.
+pub spec fn is_protected(paper: Paper, reduced: ColorTable) -> Bool {
+  reduced.grays_around(255) == (no_ink, no_ink)
+    and every level: u8 {
+      (darker, lighter) = reduced.grays_around(level)
+      if paper.source.has_black_only_gray(level) {
+        is_black_only(darker) and is_black_only(lighter)
+      }
+    }
+    and every entry in reduced.entries { total(entry) <= paper.ink_limit }
+}
+
+// The same rules, by what the table prints. A trace of color in an entry may round away.
+pub spec fn prints_safely(paper: Paper, reduced: ColorTable) -> Bool {
+  opaque
+
+  (every ink in 0..4 { interpolation.printed(reduced, white, ink) == 0 })
+    and (every level: u8 { keeps_gray(paper, reduced, level) })
+    and every entry in reduced.entries { total(entry) <= paper.ink_limit }
+}
+
+pub spec fn keeps_gray(paper: Paper, reduced: ColorTable, level: u8) -> Bool {
+  if paper.source.has_black_only_gray(level) {
+    every ink in 0..black { interpolation.printed(reduced, gray(level), ink) == 0 }
+  }
+}
+
+pub proof fn protected_prints_safely(paper: Paper, reduced: ColorTable) {
+  claim if is_protected(paper, reduced) { prints_safely(paper, reduced) }
+
+  prove every ink in 0..4, level: u8 {
+    (darker, lighter) = reduced.grays_around(level)
+    if darker[ink] == 0 and lighter[ink] == 0 {
+      interpolation.printed(reduced, gray(level), ink) == 0
+    }
+  } by {
+    gray_prints_as_stored(reduced, level, ink)
+  }
+}
+
+// The amount that the source gives the color black, if it uses only black ink for that.
+pub spec fn pure_black(paper: Paper) -> u8? {
+  inks = paper.source.entry(0, 0, 0)
+  if is_black_only(inks) { inks[black] } else { none }
+}
+
+// The rule for pure black, where `inks` is the entry for it in a table that `group` uses.
+pub spec fn keeps_pure_black(paper: Paper, inks: Inks, group: [Paper], bits: Bits) -> Bool {
+  amount = pure_black(paper) else return true
+  is_black_only(inks)
+    and (inks[black] >= nearest(amount, bits)
+      or any other in group { is_most_within(inks[black], other.ink_limit, bits) })
+    and any other in group {
+      pure_black(other) is some(most) and inks[black] <= nearest(most, bits)
+    }
+}
+
+// The rule for pure black, for a new paper that joins a kept table. That has to be as dark as a
+// table of its own, which has the nearest storable amount or else the most within its limit.
+pub spec fn is_black_enough(paper: Paper, reduced: ColorTable, bits: Bits) -> Bool {
+  opaque
+
+  amount = pure_black(paper) else return true
+  printed = interpolation.printed(reduced, gray(0), black)
+  printed >= nearest(amount, bits) or every other: u8 {
+    if is_storable(other, bits) and other <= paper.ink_limit { printed >= other }
+  }
+}
