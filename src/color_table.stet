@@ -2,9 +2,10 @@
 // this.
 part proofs/color_table
 
-import ./grid { Blend, Color, Grid, cell_of_line, gray }
+import ./grid { Blend, Color, Grid, cell_of_line, gray, white }
 import ./inks { InkLimit, Inks, is_black_only, no_ink, total }
 import ./interpolation
+import ./rules
 
 pub data ColorTable { grid: Grid, entries: List<Inks> } where entries.size == grid.node_count()
 
@@ -70,44 +71,24 @@ fn ColorTable.gray_entry(self, line: Int) -> Inks {
   @entries[@grid.gray_node(line)]
 }
 
-// True if the gray entry on this line uses only black ink. One that has no ink goes by the nearest
-// darker one that has some, if there is one.
-spec fn ColorTable.is_black_only_line(self, line: Int) -> Bool {
-  require 0 <= line < @grid.levels.size
-  decreases line
-
-  inks = @entry(line, line, line)
-  if inks == no_ink and line > 0 { @is_black_only_line(line - 1) } else { is_black_only(inks) }
-}
-
-// True if this gray has a black-only entry, or lies between two such neighbors, or if it mixes no
-// ink with a lighter black-only entry. White isn't such an entry, since its ink is cleared.
-pub spec fn ColorTable.stores_black_only_gray(self, level: u8) -> Bool {
-  levels = @grid.levels
-  any low in 0..levels.size, high in 0..levels.size {
-    low <= high <= low + 1
-      and levels[low] <= level <= levels[high]
-      and @is_black_only_line(high)
-      and (@is_black_only_line(low)
-        or (@entry(low, low, low) == no_ink and levels[low] < level and levels[high] < 255))
-  }
-}
-
 // This is stricter than testing what `lookup` gives, in which a trace of color may be rounded away.
 pub fn ColorTable.has_black_only_gray(self, level: u8) -> Bool {
   claim never panics
-  claim result == @stores_black_only_gray(level)
+  claim result == rules.is_black_only_gray(self, level)
 
-  (low, high) = @grid.lines_around(level)
-  @has_black_only_line(high)
-    and (@has_black_only_line(low) or (@gray_entry(low) == no_ink and @grid.levels[high] < 255))
+  (darker, lighter) = @grid.lines_around(level)
+  if not @has_black_only_line(lighter) { return false }
+
+  is_blank = @gray_entry(darker) == no_ink
+  is_cleared = gray(@grid.levels[lighter]) == white
+  @has_black_only_line(darker) or (is_blank and not is_cleared)
 }
 
 fn ColorTable.has_black_only_line(self, line: Int) -> Bool {
   require 0 <= line < @grid.levels.size
   claim never panics
   claim terminates
-  claim result == @is_black_only_line(line)
+  claim result == rules.is_black_only_line(self, line)
 
   var inked = line
   while inked > 0 and @gray_entry(inked) == no_ink { inked -= 1 }

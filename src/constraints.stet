@@ -57,7 +57,7 @@ pub spec fn Constraints.suit(self, grid: Grid, group: [Paper]) -> Bool {
 spec fn holds_gray(holds: [Hold], grid: Grid, paper: Paper, level: u8) -> Bool {
   (low, high) = grid.lines_around(level)
   holds.size == grid.node_count()
-    and if paper.source.has_black_only_gray(level) {
+    and if rules.is_black_only_gray(paper.source, level) {
       holds[grid.gray_node(low)] is not :free and holds[grid.gray_node(high)] is not :free
     }
 }

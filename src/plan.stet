@@ -66,7 +66,7 @@ pub fn make(papers: [Paper], printer: Printer, update: Update? = none) -> Plan u
   claim if succeeds {
     every at, paper in papers, level: u8 {
       if result.tables[result.table_of[at]].lookup(gray(level)) returns printed {
-        if paper.source.stores_black_only_gray(level) { is_black_only(printed) }
+        if rules.is_black_only_gray(paper.source, level) { is_black_only(printed) }
       }
     }
   }

@@ -33,12 +33,46 @@ pub spec fn is_within_tolerance(paper: Paper, reduced: ColorTable) -> Bool {
   }
 }
 
+// True if the source uses only black ink for this gray, which is on a line or between two.
+pub spec fn is_black_only_gray(source: ColorTable, level: u8) -> Bool {
+  levels = source.grid.levels
+  (any line in 0..levels.size { levels[line] == level and is_black_only_line(source, line) })
+    or any line in 1..levels.size {
+      levels[line - 1] < level < levels[line] and is_black_only_between(source, line - 1, line)
+    }
+}
+
+// True if the gray entry on this line uses only black ink. A blank one goes by the nearest darker
+// one that has ink, if there is one.
+pub spec fn is_black_only_line(source: ColorTable, line: Int) -> Bool {
+  require 0 <= line < source.grid.levels.size
+  decreases line
+
+  inks = source.entry(line, line, line)
+  if inks == no_ink and line > 0 { return is_black_only_line(source, line - 1) }
+  is_black_only(inks)
+}
+
+// True if the grays between two neighboring lines use only black ink.
+spec fn is_black_only_between(source: ColorTable, darker: Int, lighter: Int) -> Bool {
+  require 0 <= darker < lighter < source.grid.levels.size
+
+  // A blank entry adds no color to the mix, even if it follows colored ones, so the lighter entry
+  // decides alone. White can't, since its ink is cleared.
+  is_blank = source.entry(darker, darker, darker) == no_ink
+  if is_blank and gray(source.grid.levels[lighter]) != white {
+    is_black_only_line(source, lighter)
+  } else {
+    is_black_only_line(source, darker) and is_black_only_line(source, lighter)
+  }
+}
+
 // The rules for white, grays and the ink limit, as they apply to a table's entries.
 pub spec fn is_protected(paper: Paper, reduced: ColorTable) -> Bool {
   reduced.grays_around(255) == (no_ink, no_ink)
     and every level: u8 {
       (darker, lighter) = reduced.grays_around(level)
-      if paper.source.has_black_only_gray(level) {
+      if is_black_only_gray(paper.source, level) {
         is_black_only(darker) and is_black_only(lighter)
       }
     }
@@ -55,7 +89,7 @@ pub spec fn prints_safely(paper: Paper, reduced: ColorTable) -> Bool {
 }
 
 pub spec fn keeps_gray(paper: Paper, reduced: ColorTable, level: u8) -> Bool {
-  if paper.source.has_black_only_gray(level) {
+  if is_black_only_gray(paper.source, level) {
     every ink in 0..black { interpolation.printed(reduced, gray(level), ink) == 0 }
   }
 }
