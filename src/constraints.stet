@@ -3,30 +3,29 @@ import ./grid { Grid }
 import ./inks { InkLimit, Inks, black, is_black_only, limited, total }
 import ./paper { Paper }
 import ./rules
-import ./storage { Bits, is_most_within, is_storable, nearest }
+import ./storage { Bits, is_storable }
 
 pub type Hold = free | black_only | exactly(black: u8)
 
 // The constraints on a table that a group of papers uses. There's a hold for each node.
-pub data Constraints { ink_limit: InkLimit, holds: List<Hold>, bits: Bits }
+pub type Constraints {
+  pub readonly ink_limit: InkLimit,
+  pub readonly holds: List<Hold>,
+  pub readonly bits: Bits,
+}
+  // An exact amount has already been cut and rounded.
+  claim every hold in @holds {
+    if hold is :exactly(amount) { amount <= @ink_limit and is_storable(amount, @bits) }
+  }
 
 pub fn Constraints.new(grid: Grid, group: [Paper], bits: Bits) -> Constraints {
   require group.size > 0
   claim result.suit(grid, group) and result.bits == bits
-
-  // Nothing but the papers' own limits and amounts decides the entry for pure black.
   claim any paper in group { result.ink_limit == paper.ink_limit }
-  claim every paper in group {
-    if rules.pure_black(paper) is some(amount) {
-      result.holds[0] is :exactly(held) and held >= amount
-    }
+  claim match result.holds[0] {
+    :exactly(amount) => rules.fitted_black(group, bits) == amount
+    :free | :black_only => rules.fitted_black(group, bits) is none
   }
-
-  claim if result.holds[0] is :exactly(held) {
-    any paper in group { rules.pure_black(paper) == held }
-  }
-
-  ink_limit = group.map(paper => paper.ink_limit).min() else panic("the group has a paper")
 
   var holds = List.filled(grid.node_count(), Hold.free)
   for level in 0..256 {
@@ -40,9 +39,9 @@ pub fn Constraints.new(grid: Grid, group: [Paper], bits: Bits) -> Constraints {
     holds[grid.gray_node(high)] = :black_only
   }
 
-  if pure_black(group) is some(amount) { holds[grid.gray_node(0)] = :exactly(amount) }
+  if black_to_hold(group, bits) is some(amount) { holds[grid.gray_node(0)] = :exactly(amount) }
   holds[grid.gray_node(grid.levels.size - 1)] = :exactly(0)
-  Constraints { ink_limit, holds, bits }
+  Constraints { ink_limit: limit_for(group), holds, bits }
 }
 
 // True if these constraints are strict enough for every paper in the group.
@@ -68,10 +67,7 @@ pub spec fn Constraints.allow(self, node: Int, inks: Inks) -> Bool {
     and match @holds[node] {
       :free => true
       :black_only => is_black_only(inks)
-      :exactly(amount) => is_black_only(inks)
-        and inks[black] <= nearest(amount, @bits)
-        and (inks[black] == nearest(amount, @bits)
-          or is_most_within(inks[black], @ink_limit, @bits))
+      :exactly(amount) => inks == [0, 0, 0, amount]
     }
 }
 
@@ -79,17 +75,19 @@ pub spec fn Constraints.allow_all(self, entries: [Inks]) -> Bool {
   entries.size == @holds.size and every node in 0..entries.size { @allow(node, entries[node]) }
 }
 
-// Returns the most ink that a paper uses for the color black, of those that use only black ink for
-// it. A fit would otherwise lighten text to help the colors around it.
-fn pure_black(group: [Paper]) -> u8? {
-  claim every paper in group {
-    if rules.pure_black(paper) is some(amount) { result is some(most) and most >= amount }
-  }
+// Returns the ink for the color black in a table that's fitted for these papers, if any of them
+// uses only black ink for it. A fit would otherwise lighten text to help the colors around it.
+pub fn black_to_hold(group: [Paper], bits: Bits) -> u8? {
+  claim result == rules.fitted_black(group, bits)
 
-  claim result is none or any paper in group { rules.pure_black(paper) == result }
+  blacks = group.map(paper => paper.source.entries[0]).filter(inks => is_black_only(inks))
+  darkest = try blacks.map(inks => inks[black]).max()
+  limit = limit_for(group)
+  storage.stored(limited([0, 0, 0, darkest], limit), limit, bits)[black]
+}
 
-  blacks = group.map(paper => paper.source.entries[0])
-  blacks.filter(inks => is_black_only(inks)).map(inks => inks[black]).max()
+fn limit_for(group: [Paper]) -> InkLimit {
+  group.map(paper => paper.ink_limit).min() else panic("the group has a paper")
 }
 
 // Returns these inks, changed as far as they have to be for this node to store them.
@@ -99,7 +97,7 @@ pub fn Constraints.apply(self, node: Int, inks: Inks) -> Inks {
   held: Inks = match @holds[node] {
     :free => inks
     :black_only => [0, 0, 0, inks[black]]
-    :exactly(amount) => [0, 0, 0, amount]
+    :exactly(amount) => return [0, 0, 0, amount]
   }
 
   storage.stored(limited(held, @ink_limit), @ink_limit, @bits)

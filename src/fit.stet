@@ -32,9 +32,7 @@ pub fn fitted(grid: Grid, group: [Paper], bits: Bits) -> ColorTable {
   require group.size > 0
   claim result.grid == grid and are_storable(result.entries, bits)
   claim every paper in group { rules.is_protected(paper, result) }
-  claim every paper in group {
-    rules.keeps_pure_black(paper, result.entry(0, 0, 0), group, bits)
-  }
+  claim rules.has_fitted_black(group, result.entry(0, 0, 0), bits)
 
   full = fitted_in_rounds(Constraints.new(grid, group, full_bits), grid, group)
   if bits == full_bits { return full }

@@ -1,13 +1,14 @@
 // Decides which shipped tables stay, and which papers use them.
 import ./checks { Check }
-import ./color_table { ColorTable, entries_print_exactly }
+import ./color_table { ColorTable }
+import ./constraints { black_to_hold }
 import ./grid { gray }
 import ./grouping { Group }
 import ./inks { black }
 import ./paper { Paper }
 import ./rules
 import ./shipped { Update }
-import ./storage { Bits, are_storable, is_most_within, nearest }
+import ./storage { Bits, are_storable }
 
 pub data KeptTable { reduced: ColorTable, group: Group }
 
@@ -210,14 +211,9 @@ spec fn may_join(paper: Paper, reduced: ColorTable, bits: Bits) -> Bool {
 fn can_join(paper: Paper, reduced: ColorTable, bits: Bits) -> Bool {
   claim result == may_join(paper, reduced, bits)
 
-  proof entries_print_exactly(paper.source, 0, 0, 0)
-  own = storage.stored(paper.wanted(gray(0)), paper.ink_limit, bits)
-  prove if rules.pure_black(paper) is some(amount) {
-    own[black] <= nearest(amount, bits)
-      and (own[black] == nearest(amount, bits) or is_most_within(own[black], paper.ink_limit, bits))
+  if black_to_hold([paper], bits) is some(own) and reduced.lookup(gray(0))[black] < own {
+    return false
   }
 
-  is_lighter = reduced.lookup(gray(0))[black] < own[black]
-  if paper.source.has_black_only_gray(0) and is_lighter { return false }
   checks.first_failed(paper, reduced) is none
 }

@@ -1,4 +1,4 @@
-import ./constraints { Hold }
+import ./constraints { unconstrained }
 import ./inks { no_ink }
 import ./helpers { grid_with, paper_of, random_table }
 
@@ -41,8 +41,7 @@ test "after relaxing, no single step lowers the squared error" (inner: [u8; 3], 
   coarse = grid_with(inner[..1])
   var equations = Equations.new(coarse), entries = List.filled(coarse.node_count(), no_ink)
   for sample in samples { equations.add(coarse, sample, [1.0, 2.0, 3.0, 4.0]) }
-  loose = Constraints { ink_limit: 1020, holds: List.filled(entries.size, Hold.free), bits: 8 }
-  equations.relax(loose, edit entries)
+  equations.relax(unconstrained(coarse), edit entries)
 
   ink = seed % 4
   least = squared_error(samples, coarse, entries, ink)

@@ -1,17 +1,19 @@
 // Puts the steps together: one grid, a few tables, and a table for each paper.
+part proofs/plan
+
 import parallel
 import ./color_table { ColorTable, entries_print_exactly, rounding_adds_two_at_most }
 import ./fit
 import ./grid { Color, Grid, gray, white }
 import ./grouping { Group }
-import ./inks { black, is_black_only, no_ink, total }
+import ./inks { is_black_only, no_ink, total }
 import ./keeping { CantKeep, KeptTable }
 import ./paper { Paper }
 import ./placement { LineCount }
-import ./rules { protected_prints_safely }
+import ./rules
 import ./sharing { Sharing }
 import ./shipped { Update }
-import ./storage { Bits, are_storable, is_most_within, nearest }
+import ./storage { Bits, are_storable }
 
 pub type TableCount = Int where it >= 1
 
@@ -71,26 +73,13 @@ pub fn make(papers: [Paper], printer: Printer, update: Update? = none) -> Plan u
     }
   }
 
-  // In a table that isn't kept, pure black gets the nearest storable amount to its own. It's only
-  // lighter if that's the most within the ink limit of a paper that uses the table, and it's no
-  // darker than the nearest to the pure black of one that does.
+  // In a table that isn't kept, pure black is the darkest among the papers that use it, stored
+  // within the lowest of their limits.
   claim if succeeds {
-    every at, paper in papers {
-      position = result.table_of[at]
-      if result.tables[position].lookup(gray(0)) returns printed {
-        if rules.pure_black(paper) is some(amount)
-            and not result.keeps_table(position, papers, update) {
-          is_black_only(printed)
-            and (printed[black] >= nearest(amount, printer.bits) or any other, sharer in papers {
-              result.table_of[other] == position
-                and is_most_within(printed[black], sharer.ink_limit, printer.bits)
-            })
-            and any other, sharer in papers {
-              result.table_of[other] == position
-                and rules.pure_black(sharer) is some(most)
-                and printed[black] <= nearest(most, printer.bits)
-            }
-        }
+    every position, reduced in result.tables {
+      if reduced.lookup(gray(0)) returns printed {
+        result.keeps_table(position, papers, update)
+          or rules.has_fitted_black(result.users_of(position, papers), printed, printer.bits)
       }
     }
   }
@@ -139,62 +128,11 @@ pub fn make(papers: [Paper], printer: Printer, update: Update? = none) -> Plan u
     choose_groups(grid, papers, kept.map(each => each.group), printer.max_tables, printer.bits)
   tables =
     kept.map(each => each.reduced) + tables_for(grid, papers, groups[kept.size..], printer.bits)
-  table_of = positions(groups, papers.size)
-  prove every position, group in groups, at in group {
-    0 <= at < papers.size and table_of[at] == position
-  }
+  chosen = Plan { grid, tables, table_of: positions(groups, papers.size) }
 
-  prove every position, each in kept {
-    groups[position] == each.group and tables[position] == each.reduced
-  }
-
-  prove every position in kept.size..groups.size {
-    suits(tables[position], papers, groups[position], printer.bits)
-  }
-
-  prove every at in 0..papers.size { rules.prints_safely(papers[at], tables[table_of[at]]) } by {
-    protected_prints_safely(papers[at], tables[table_of[at]])
-  }
-
-  prove every at, paper in papers, level: u8 {
-    rules.keeps_gray(paper, tables[table_of[at]], level)
-  }
-
-  prove every at, paper in papers, color: Color {
-    if tables[table_of[at]].lookup(color) returns printed { total(printed) <= paper.ink_limit + 2 }
-  } by {
-    rounding_adds_two_at_most(tables[table_of[at]], color, paper.ink_limit)
-  }
-
-  prove every reduced in tables {
-    if reduced.lookup(gray(0)) returns printed { printed == reduced.entry(0, 0, 0) }
-  } by {
-    entries_print_exactly(reduced, 0, 0, 0)
-  }
-
-  prove every at, paper in papers {
-    table_of[at] < kept.size
-      or rules.keeps_pure_black(
-        paper,
-        tables[table_of[at]].entry(0, 0, 0),
-        groups[table_of[at]].map(other => papers[other]),
-        printer.bits,
-      )
-  }
-
-  // A paper in its table's group is one that uses that table, which the rule for black speaks of.
-  prove every at in 0..papers.size, sharer in groups[table_of[at]].map(other => papers[other]) {
-    any other in 0..papers.size { table_of[other] == table_of[at] and papers[other] == sharer }
-  }
-
-  chosen = Plan { grid, tables, table_of }
-  prove every position in 0..kept.size { chosen.keeps_table(position, papers, update) }
-  prove if update is some(asked) {
-    every at, paper in papers {
-      if asked.keeps(paper.name) { chosen.table_of[at] < kept.size }
-    }
-  }
-
+  proof every_table_is_safe(chosen, papers, kept, groups, printer.bits)
+  proof new_tables_have_their_black(chosen, papers, kept, groups, printer.bits)
+  proof kept_tables_come_first(chosen, papers, kept, groups, printer.bits, update)
   chosen
 }
 
@@ -202,6 +140,11 @@ pub fn make(papers: [Paper], printer: Printer, update: Update? = none) -> Plan u
 spec fn Plan.keeps_table(self, position: Int, papers: [Paper], update: Update?) -> Bool {
   update is some(asked)
     and any at, paper in papers { @table_of.get(at) == position and asked.keeps(paper.name) }
+}
+
+// The papers that use the table at this position.
+spec fn Plan.users_of(self, position: Int, papers: [Paper]) -> [Paper] {
+  range_list(0, papers.size).filter(at => @table_of.get(at) == position).map(at => papers[at])
 }
 
 // If the papers are said to fit in some number of tables, then a printer with the same lines and
@@ -254,14 +197,9 @@ fn tables_for(grid: Grid, papers: [Paper], groups: [Group], bits: Bits) -> List<
 spec fn suits(reduced: ColorTable, papers: [Paper], group: Group, bits: Bits) -> Bool {
   are_storable(reduced.entries, bits)
     and (every at in group { 0 <= at < papers.size })
+    and rules.has_fitted_black(group.map(at => papers[at]), reduced.entry(0, 0, 0), bits)
     and every at in group {
       rules.is_protected(papers[at], reduced)
-        and rules.keeps_pure_black(
-          papers[at],
-          reduced.entry(0, 0, 0),
-          group.map(other => papers[other]),
-          bits,
-        )
         and if group.size > 1 { rules.is_within_tolerance(papers[at], reduced) }
     }
 }

@@ -1,11 +1,13 @@
 // The rules that a table has to keep for a paper. These are only for claims, and are named there
 // in full, as in `rules.prints_safely`, which tells them from the code that they judge.
+part proofs/rules
+
 import ./color_table { ColorTable, gray_prints_as_stored }
 import ./grid { Color, gray, white }
-import ./inks { Inks, black, is_black_only, limited, no_ink, total }
+import ./inks { InkLimit, Inks, black, is_black_only, limited, no_ink, total }
 import ./interpolation
 import ./paper { Paper }
-import ./storage { Bits, is_most_within, is_storable, nearest }
+import ./storage { Bits, is_storable, nearest }
 
 // What the paper wants where these three lines of its source cross.
 pub spec fn wanted_at(paper: Paper, red: Int, green: Int, blue: Int) -> Inks {
@@ -94,44 +96,67 @@ pub spec fn keeps_gray(paper: Paper, reduced: ColorTable, level: u8) -> Bool {
   }
 }
 
-pub proof fn protected_prints_safely(paper: Paper, reduced: ColorTable) {
-  claim if is_protected(paper, reduced) { prints_safely(paper, reduced) }
-
-  prove every ink in 0..4, level: u8 {
-    (darker, lighter) = reduced.grays_around(level)
-    if darker[ink] == 0 and lighter[ink] == 0 {
-      interpolation.printed(reduced, gray(level), ink) == 0
-    }
-  } by {
-    gray_prints_as_stored(reduced, level, ink)
-  }
-}
-
 // The amount that the source gives the color black, if it uses only black ink for that.
-pub spec fn pure_black(paper: Paper) -> u8? {
+spec fn pure_black(paper: Paper) -> u8? {
   inks = paper.source.entry(0, 0, 0)
   if is_black_only(inks) { inks[black] } else { none }
 }
 
-// The rule for pure black, where `inks` is the entry for it in a table that `group` uses.
-pub spec fn keeps_pure_black(paper: Paper, inks: Inks, group: [Paper], bits: Bits) -> Bool {
-  amount = pure_black(paper) else return true
-  is_black_only(inks)
-    and (inks[black] >= nearest(amount, bits)
-      or any other in group { is_most_within(inks[black], other.ink_limit, bits) })
-    and any other in group {
-      pure_black(other) is some(most) and inks[black] <= nearest(most, bits)
-    }
+// What a table stores for a pure black: the nearest storable amount, or else the most that can be
+// stored within the limit.
+pub spec fn stored_black(amount: u8, limit: InkLimit, bits: Bits) -> u8 {
+  closest = nearest(amount, bits)
+  if closest <= limit { closest } else { most_within(u8(limit), bits) }
 }
 
-// The rule for pure black, for a new paper that joins a kept table. That has to be as dark as a
-// table of its own, which has the nearest storable amount or else the most within its limit.
+spec fn most_within(limit: u8, bits: Bits) -> u8 {
+  claim is_storable(result, bits) and result <= limit
+  claim every other: u8 {
+    if is_storable(other, bits) and other <= limit { other <= result }
+  }
+
+  decreases limit
+
+  if limit == 0 or is_storable(limit, bits) { limit } else { most_within(limit - 1, bits) }
+}
+
+// The pure black of a table that's fitted for these papers, if any of them has one.
+pub spec fn fitted_black(group: [Paper], bits: Bits) -> u8? {
+  amount = darkest_black(group) else return none
+  limit = lowest_limit(group) else return none
+  stored_black(amount, limit, bits)
+}
+
+spec fn darkest_black(group: [Paper]) -> u8? {
+  opaque
+
+  claim result is none or any paper in group { pure_black(paper) == result }
+  claim every paper in group {
+    if pure_black(paper) is some(amount) { result is some(most) and most >= amount }
+  }
+
+  group.filter_map(paper => pure_black(paper)).max()
+}
+
+spec fn lowest_limit(group: [Paper]) -> InkLimit? {
+  opaque
+
+  claim result is none or any paper in group { paper.ink_limit == result }
+  claim every paper in group { result is some(least) and least <= paper.ink_limit }
+
+  group.map(paper => paper.ink_limit).min()
+}
+
+// The rule for pure black in a table that's fitted for these papers, which gives it these inks.
+pub spec fn has_fitted_black(group: [Paper], inks: Inks, bits: Bits) -> Bool {
+  if fitted_black(group, bits) is some(amount) { inks == [0, 0, 0, amount] }
+}
+
+// The rule for a new paper that joins a kept table, which has to be as dark as a table of its own.
 pub spec fn is_black_enough(paper: Paper, reduced: ColorTable, bits: Bits) -> Bool {
   opaque
 
-  amount = pure_black(paper) else return true
-  printed = interpolation.printed(reduced, gray(0), black)
-  printed >= nearest(amount, bits) or every other: u8 {
-    if is_storable(other, bits) and other <= paper.ink_limit { printed >= other }
+  if fitted_black([paper], bits) is some(own) {
+    interpolation.printed(reduced, gray(0), black) >= own
   }
 }

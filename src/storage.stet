@@ -1,5 +1,6 @@
 // The ink amounts that a printer can store, and how an entry is rounded to them.
 import ./inks { InkLimit, Inks, black, is_black_only, per_ink, total }
+import ./rules
 
 // How many bits the printer has for each amount.
 pub type Bits = Int where 1 <= it <= 8
@@ -23,13 +24,6 @@ pub spec fn are_storable(entries: [Inks], bits: Bits) -> Bool {
   opaque
 
   every entry in entries, ink in 0..4 { is_storable(entry[ink], bits) }
-}
-
-// True if this amount is within the limit, and no larger one that can be stored is.
-pub spec fn is_most_within(amount: u8, limit: InkLimit, bits: Bits) -> Bool {
-  amount <= limit and every other: u8 {
-    if is_storable(other, bits) and other <= limit { other <= amount }
-  }
 }
 
 // Returns the storable amounts on either side of this one, or itself twice if it's storable.
@@ -94,11 +88,8 @@ pub fn stored(inks: Inks, limit: InkLimit, bits: Bits) -> Inks {
   claim every ink in 0..4 { is_storable(result[ink], bits) }
   claim if bits == full_bits { result == inks }
 
-  // Black on its own only falls short of the nearest amount when the limit has room for no more.
   claim if is_black_only(inks) {
-    is_black_only(result)
-      and (result[black] == nearest(inks[black], bits)
-        or is_most_within(result[black], limit, bits))
+    result == [0, 0, 0, rules.stored_black(inks[black], limit, bits)]
   }
 
   // The limit is the only reason not to take the nearest, and then an amount just rounds down.
