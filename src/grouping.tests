@@ -2,7 +2,7 @@ type Member = Int where 0 <= it < 6
 type GroupCount = Int where 1 <= it <= 4
 
 fn split(paper_count: Size, max_groups: Int, is_tolerated: fn(Group) -> Bool) -> List<Group>? {
-  var search = Search.new(paper_count, max_groups)
+  var search = GroupSearch.new(paper_count, max_groups)
   while not search.is_over() {
     answers = search.questions.map(group => is_tolerated(group))
     search = search.answered(answers)

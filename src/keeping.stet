@@ -174,12 +174,12 @@ fn with_new_papers(
 
   List.filled_by(kept.size, position => KeptTable {
     ..kept[position],
-    group: joined(kept[position].group, choices, position),
+    group: with_joiners(kept[position].group, choices, position),
   })
 }
 
 // Returns the group and the papers that chose its table, in order.
-fn joined(group: Group, choices: [Int?], position: Int) -> Group {
+fn with_joiners(group: Group, choices: [Int?], position: Int) -> Group {
   claim every at in result {
     0 <= at < choices.size and (group.has(at) or choices[at] == position)
   }

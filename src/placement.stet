@@ -24,7 +24,7 @@ pub fn choose_grid(papers: [Paper], count: LineCount, max_probes: Size = 40_000)
   claim result.levels.size == count
 
   candidates = candidate_levels(papers, count)
-  var search = Search {
+  var search = GridSearch {
     papers,
     candidates,
     probes: papers.map(each => probes_of(each, max_probes)),
@@ -45,7 +45,7 @@ fn scattered(levels: [u8], candidates: [u8], edit rng: random.Rng) -> List<u8> {
   drawn
 }
 
-type Search {
+type GridSearch {
   papers: [Paper],
   candidates: [u8],
   probes: List<List<Sample>>,  // For each paper, the source entries that a grid is scored by.
@@ -54,12 +54,12 @@ type Search {
 }
   claim @budget <= max_budget
 
-fn Search.is_spent(self) -> Bool { @work >= @budget }
+fn GridSearch.is_spent(self) -> Bool { @work >= @budget }
 
 // Starts with evenly spaced lines, and moves them to where the errors are worst. Moving one line at
 // a time often stops at a poor grid, so it then scatters some of the best grid's lines and starts
 // again, for as long as the budget lasts.
-fn Search.best_levels(edit self, count: LineCount) -> List<u8> {
+fn GridSearch.best_levels(edit self, count: LineCount) -> List<u8> {
   claim result.size == count
 
   var best = @improved(spread(@candidates, count))
@@ -81,7 +81,7 @@ fn Search.best_levels(edit self, count: LineCount) -> List<u8> {
 
 // Moves these lines until they settle. The probes may miss the worst entries, so those join them
 // each time that it does, until they have them.
-fn Search.improved(edit self, start: [u8]) -> List<u8> {
+fn GridSearch.improved(edit self, start: [u8]) -> List<u8> {
   claim result.size == start.size
 
   var levels = copy start
@@ -102,7 +102,7 @@ fn Search.improved(edit self, start: [u8]) -> List<u8> {
 
 // Takes each inner line out in turn, and puts it back wherever it removes the most error, until no
 // such move helps. So lines drift from the levels that interpolate well to those that don't.
-fn Search.settled(edit self, start: [u8]) -> List<u8> {
+fn GridSearch.settled(edit self, start: [u8]) -> List<u8> {
   claim result.size == start.size
 
   var levels = copy start, cost = @cost_of(start), has_moved = true
@@ -130,12 +130,12 @@ fn moved(levels: [u8], line: Int, level: u8) -> List<u8> {
   others.sorted()
 }
 
-fn Search.cost_of(edit self, levels: [u8]) -> F64 {
+fn GridSearch.cost_of(edit self, levels: [u8]) -> F64 {
   @costs_of([copy levels], bar: F64.infinity())[0]
 }
 
 // Scores these grids side by side, and counts the work. A cost is only exact if it's below `bar`.
-fn Search.costs_of(edit self, trials: [List<u8>], bar: F64) -> List<F64> {
+fn GridSearch.costs_of(edit self, trials: [List<u8>], bar: F64) -> List<F64> {
   scores = parallel.map(trials, trial => @score(trial, bar))
 
   // Three of the four cores may sit idle while the slowest trial ends, and that takes time too.
@@ -149,7 +149,7 @@ data Score { cost: F64, work: Int }
 // Scores a grid by the errors of quick tables on it. The high power lets the worst errors decide.
 // A plain maximum wouldn't do: with two equally bad places, no single move would lower it.
 // Most grids are far worse than the one to beat, so it stops as soon as the cost reaches `bar`.
-fn Search.score(self, levels: [u8], bar: F64) -> Score {
+fn GridSearch.score(self, levels: [u8], bar: F64) -> Score {
   grid = Grid.new(copy levels)
   var cost = 0.0, work = 0
   for at, paper in @papers {

@@ -139,7 +139,7 @@ test "a search ends within one move of its budget, wherever that runs out" (
   papers = List.filled_by(rng.between(1, 2), _ => paper_of(smooth_table(dense, edit rng)))
   budget = 1000 * Int(thousands)
   probes = papers.map(paper => probes_of(paper, 200))
-  var search = Search { papers, candidates: dense.levels, probes, budget }
+  var search = GridSearch { papers, candidates: dense.levels, probes, budget }
   expect search.best_levels(count).size == count
 
   // A move scores a grid for each level. A few more are scored to finish, each with three cores

@@ -5,7 +5,7 @@ import parallel
 import ./clashes { clash }
 import ./fit
 import ./grid { Grid }
-import ./grouping { Group, Search }
+import ./grouping { Group, GroupSearch }
 import ./paper { Paper }
 import ./storage { Bits }
 
@@ -17,8 +17,10 @@ pub fn Sharing.new(grid: Grid, take papers: List<Paper>, bits: Bits) -> Sharing 
   Sharing { grid, papers, bits, clashes }
 }
 
-// Whether each group that has been tried can share. Finding that out is nearly all of a search's
-// work, so one search passes it on to the next.
+// Whether each group that has been fitted can share. Finding that out is nearly all of a search's
+// work, so this lasts from one number of tables to the next. It can't stand in for a search's own
+// verdicts, from which that search guesses others. Given more of them, it would guess differently,
+// and its groups would depend on the searches before it. So this only answers what a search asks.
 type Known = Map<Group, Bool>
 
 // Returns groups for this many tables, or else for the fewest tables that it finds any for.
@@ -45,7 +47,7 @@ fn Sharing.split(self, allowed: Int, edit known: Known) -> List<Group>? {
   claim @agrees_with(known) and @ends_with(allowed, result)
   claim if result is some(groups) { groups.size <= allowed }
 
-  var search = Search.new(@papers.size, allowed)
+  var search = GroupSearch.new(@papers.size, allowed)
   spec var rounds = 0
   while not search.is_over() {
     invariant identical(@search_after(allowed, rounds), some(search))

@@ -3,8 +3,12 @@ part of sharing
 
 // To a proof, each of these is none if its call doesn't return.
 fn Sharing.verdict(self, group: Group) -> Bool? { @can_share(group) }
-fn started(paper_count: Size, allowed: Int) -> Search? { Search.new(paper_count, allowed) }
-fn stepped(search: Search, answers: [Bool]) -> Search? { search.answered(answers) }
+
+fn started(paper_count: Size, allowed: Int) -> GroupSearch? {
+  GroupSearch.new(paper_count, allowed)
+}
+
+fn stepped(search: GroupSearch, answers: [Bool]) -> GroupSearch? { search.answered(answers) }
 
 spec fn Sharing.allows(self, group: Group) -> Bool {
   opaque
@@ -17,13 +21,15 @@ spec fn Sharing.agrees_with(self, known: Known) -> Bool {
 }
 
 // Where the search is after so many rounds of questions, if each group is fitted when it's asked.
-spec fn Sharing.search_after(self, allowed: Int, rounds: Int) -> Search? {
+spec fn Sharing.search_after(self, allowed: Int, rounds: Int) -> GroupSearch? {
   if rounds <= 0 { return started(@papers.size, allowed) }
   search = @search_after(allowed, rounds - 1) else return none
   if search.is_over() { return search }
   stepped(search, search.questions.map(group => @allows(group)))
 }
 
+// An `any` over Int covers only 64 bits, and nothing proves that a search ends within so many
+// rounds. The Int in a spec's record has no limit.
 spec data Rounds { count: Int }
 
 spec fn Sharing.ends_by(self, allowed: Int, rounds: Rounds, found: List<Group>?) -> Bool {
