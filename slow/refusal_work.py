@@ -3,21 +3,20 @@
 counts time on the processor, so run it on an idle machine, in an empty folder."""
 import os
 import random
-import re
 import resource
 import sys
 
 sys.dont_write_bytecode = True
 sys.path[:0] = [os.path.join(os.path.dirname(__file__), "..", each) for each in ("sample", "test")]
-import checker
 import make_papers
+import program
 
 os.environ["STET_CORES"] = "1"  # So that no time goes to waiting for another core.
 
 
 def timed(tables, bits):
     before = resource.getrusage(resource.RUSAGE_CHILDREN).ru_utime
-    process, _ = checker.run("papers", 7, tables, 0, "--bits", bits, "--keep", "grid.json")
+    process, _ = program.run("papers", 7, tables, 0, "--bits", bits, "--keep", "grid.json")
     return process, resource.getrusage(resource.RUSAGE_CHILDREN).ru_utime - before
 
 
@@ -30,8 +29,8 @@ for bits in [5, 6, 8]:
     rows = [(f"p{n}", 720, 8, rng.uniform(1.3, 1.8), rng.uniform(0.6, 0.8)) for n in range(30)]
     make_papers.write_papers("papers", 17, rows)
     refusal, refusing = timed(1, bits)
-    enough = int(re.search(r"They fit in (\d+):", refusal.stderr)[1])
+    enough = program.tables_needed(refusal)
     answer, answering = timed(enough, bits)
     print(f"{bits} bits, {enough} tables: {refusing:.2f} s against {answering:.2f} s")
-    assert (refusal.returncode, answer.returncode) == (1, 0) and enough >= 6
+    assert answer.returncode == 0 and enough >= 6
     assert refusing <= 2 * answering

@@ -1,10 +1,7 @@
 """Checks what the built program writes against the rules, with an interpolator of its own."""
 import bisect
-import csv
 import itertools
 import json
-import os
-import subprocess
 from collections import namedtuple
 from fractions import Fraction
 
@@ -87,31 +84,6 @@ def fitted_black(group, bits):
     """Returns the pure black of a table that's fitted for these papers."""
     limit = min(paper.limit for paper in group)
     return nearest(max(pure_blacks(group)), [each for each in storable(bits) if each <= limit])
-
-
-def read_papers(folder):
-    def rows(name):
-        with open(f"{folder}/{name}") as file:
-            return list(csv.DictReader(file))
-
-    def source(name):
-        return {tuple(int(r[c]) for c in "rgb"): [int(r[c]) for c in "cmyk"] for r in rows(name)}
-
-    return [
-        Paper(row["paper"], int(row["ink_limit"]), int(row["tolerance"]), source(row["file"]))
-        for row in rows("papers.csv")
-    ]
-
-
-def run(folder, lines, tables, top, *more):
-    """Returns the finished process, and what's then in the output file, which had "earlier"."""
-    with open("out.json", "w") as file:
-        file.write("earlier")
-    options = ["--lines", lines, "--tables", tables, "--top", top, "-o", "out.json", *more]
-    command = [os.environ["PROGRAM"], folder, *map(str, options)]
-    process = subprocess.run(command, capture_output=True, text=True, timeout=120)
-    with open("out.json") as file:
-        return process, file.read()
 
 
 def check_table(grid, entries, group, bits, is_kept):

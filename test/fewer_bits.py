@@ -5,12 +5,12 @@ import functools
 import itertools
 import json
 import random
-import re
 import sys
 
 sys.dont_write_bytecode = True
 import checker
-from odd_papers import random_papers, try_seeds, write_papers
+import program
+from generated import random_papers, try_seeds
 
 
 @functools.cache
@@ -56,19 +56,14 @@ def check_entry(fitted, entry, limit, bits, seen):
 def try_seed(seed, seen):
     rng = random.Random(seed)
     papers, lines, bits = random_papers(rng), rng.randint(2, 6), rng.randint(1, 7)
-    write_papers("papers", papers, rng)
-    usual, usual_written = checker.run("papers", lines, len(papers), 3)
-    eight, eight_written = checker.run("papers", lines, len(papers), 3, "--bits", 8)
+    program.save_papers("papers", papers, rng)
+    usual, usual_written = program.run("papers", lines, len(papers), 3)
+    eight, eight_written = program.run("papers", lines, len(papers), 3, "--bits", 8)
     assert (eight.stdout, eight.stderr) == (usual.stdout, usual.stderr)
     assert eight_written == usual_written
 
-    tables = 1
-    process, written = checker.run("papers", lines, tables, 3, "--bits", bits)
-    seen["there are too few tables"] += process.returncode == 1
-    if process.returncode == 1:
-        tables = int(re.search(r"They fit in (\d+):", process.stderr)[1])
-        assert checker.run("papers", lines, tables - 1, 3, "--bits", bits)[0].returncode == 1
-        process, written = checker.run("papers", lines, tables, 3, "--bits", bits)
+    tables, process, written = program.run_with_enough_tables("papers", lines, 1, 3, "--bits", bits)
+    seen["there are too few tables"] += tables > 1
 
     groups = checker.check(papers, lines, tables, 3, process, written, bits=bits)
     before, after = json.loads(usual_written), json.loads(written)

@@ -7,7 +7,7 @@ import sys
 
 sys.dont_write_bytecode = True
 import checker
-from odd_papers import write_papers
+import program
 
 levels = [round(255 * line / 32) for line in range(33)]
 source = {
@@ -19,8 +19,8 @@ assert source[247, 247, 247] == checker.NO_INK
 # A trace of ink in that one gray should make no difference.
 for lightest in [checker.NO_INK, [1, 1, 1, 0]]:
     paper = checker.Paper("photo", 765, 20, {**source, (247, 247, 247): lightest})
-    write_papers("papers", [paper], random.Random(1))
-    process, written = checker.run("papers", lines=4, tables=1, top=3)
+    program.save_papers("papers", [paper], random.Random(1))
+    process, written = program.run("papers", lines=4, tables=1, top=3)
     checker.check([paper], 4, 1, 3, process, written)
     output = json.loads(written)
     worst = checker.shifts_of(paper, output["grid"], output["tables"][0]["entries"])[0]

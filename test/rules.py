@@ -7,10 +7,11 @@ sys.dont_write_bytecode = True
 sys.path.insert(0, os.path.join(os.path.dirname(__file__), "..", "sample"))
 import checker
 import make_papers
+import program
 
 make_papers.write_papers("papers", 18)
-process, written = checker.run("papers", lines=9, tables=3, top=5)
-groups = checker.check(checker.read_papers("papers"), 9, 3, 5, process, written)
+process, written = program.run("papers", lines=9, tables=3, top=5)
+groups = checker.check(program.load_papers("papers"), 9, 3, 5, process, written)
 names = [[paper.name for paper in group] for group in groups]
 assert names == [["gloss", "satin"], ["matte", "card"], ["plain"]], names
 

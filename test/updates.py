@@ -7,8 +7,9 @@ import sys
 
 sys.dont_write_bytecode = True
 import checker
+import program
 from checker import BLACK, NO_INK, WHITE, black_only_grays, is_black_only, printed, pure_blacks
-from odd_papers import random_papers, try_seeds, write_papers
+from generated import random_papers, try_seeds
 
 
 def worst_error(paper, grid, entries):
@@ -113,15 +114,15 @@ def edit(rng, shipped):
 def expect_same_again(lines, tables, bits, written):
     with open("again.json", "w") as file:
         file.write(written)
-    process, again = checker.run("papers", lines, tables, 0, "--keep", "again.json", "--bits", bits)
+    process, again = program.run("papers", lines, tables, 0, "--keep", "again.json", "--bits", bits)
     assert (process.returncode, again) == (0, written), process.stderr
 
 
 def try_seed(seed, seen, shipped_bits=8, bits=8):
     rng = random.Random(seed)
     papers, lines = random_papers(rng), rng.randint(2, 5)
-    write_papers("papers", papers, rng)
-    _, written = checker.run("papers", lines, len(papers), 0, "--bits", shipped_bits)
+    program.save_papers("papers", papers, rng)
+    _, written = program.run("papers", lines, len(papers), 0, "--bits", shipped_bits)
     expect_same_again(lines, len(papers), shipped_bits, written)
 
     shipped = json.loads(written)
@@ -129,12 +130,12 @@ def try_seed(seed, seen, shipped_bits=8, bits=8):
     with open("shipped.json", "w") as file:
         json.dump(shipped, file, indent=rng.choice([None, 1]))
     papers = changed_papers(rng, papers)
-    write_papers("papers", papers, rng)
+    program.save_papers("papers", papers, rng)
     redo = [paper.name for paper in papers if "new" not in paper.name and rng.random() < 0.15]
 
     def run(tables):
         options = ["--bits", bits] + [word for name in redo for word in ("--redo", name)]
-        return checker.run("papers", lines, tables, 3, "--keep", "shipped.json", *options)
+        return program.run("papers", lines, tables, 3, "--keep", "shipped.json", *options)
 
     # Redoing the papers that are named has to be enough.
     refused, kept = model(papers, shipped, redo, bits, seen)
