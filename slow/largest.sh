@@ -1,14 +1,9 @@
 #!/bin/sh
 # Runs $PROGRAM on two sources that have an entry for every color. It takes a few minutes, mostly
 # to write them, and needs 800 MB of disk.
-set -eu
+. "$(dirname "$0")/setup.sh"
 
-sample=$(cd "$(dirname "$0")/../sample" && pwd)
-work=$(mktemp -d)
-trap 'rm -r "$work"' EXIT
-
-PYTHONPATH=$sample python3 -B -c \
-  "import make_papers as m; m.write_papers('$work/papers', 256, m.PAPERS[:2])"
+write_papers 256
 "$PROGRAM" "$work/papers" --lines 17 --tables 1 -o "$work/tables.json"
 grep -q '"papers":\["gloss","satin"\]' "$work/tables.json"
 

@@ -1,14 +1,9 @@
 #!/bin/sh
 # Has $PROGRAM refuse forty papers, which may take twice as long as the run that it suggests. It
 # takes about two minutes, and needs idle cores.
-set -eu
+. "$(dirname "$0")/setup.sh"
 
-sample=$(cd "$(dirname "$0")/../sample" && pwd)
-work=$(mktemp -d)
-trap 'rm -r "$work"' EXIT
-
-PYTHONPATH=$sample python3 -B -c "import make_papers as m; m.write_papers('$work/papers', 65,
-  [(f'p{i}', 720, 7, 1.3 + i % 10 / 20, 0.6 + i // 10 / 20) for i in range(40)])"
+write_papers 65 "[(f'p{i}', 720, 7, 1.3 + i % 10 / 20, 0.6 + i // 10 / 20) for i in range(40)]"
 
 # run TABLES
 run() {

@@ -1,16 +1,11 @@
 #!/bin/sh
 # Runs $PROGRAM on dense sources with many lines. Its limits on time are for four idle cores. It
 # takes about five minutes, and needs 800 MB of disk.
-set -eu
-
-sample=$(cd "$(dirname "$0")/../sample" && pwd)
-work=$(mktemp -d)
-trap 'rm -r "$work"' EXIT
+. "$(dirname "$0")/setup.sh"
 
 # run LEVELS LINES gives gloss and satin two minutes to be at most 3 off, in one table.
 run() {
-  PYTHONPATH=$sample python3 -B -c \
-    "import make_papers as m; m.write_papers('$work/papers', $1, m.PAPERS[:2])"
+  write_papers "$1"
   timeout 120 "$PROGRAM" "$work/papers" --lines "$2" --tables 1 --top 0 -o "$work/tables.json" \
     > "$work/report"
   cat "$work/report"
