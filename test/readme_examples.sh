@@ -18,16 +18,17 @@ test "$(head -n 1 small_report)" = "$(head -n 1 report)"
 grep -q '"papers":\["gloss","satin"\].*"papers":\["matte","card"\]' small.json
 
 # In the update, card's limit is lowered, plain is dropped and luster is added.
-sed -i '/^plain,/d; s/^card,card.csv,540/card,card.csv,440/' papers/papers.csv
-echo luster,satin.csv,700,8 >> papers/papers.csv
+cp -r papers changed
+sed '/^plain,/d; /^card,/s/540/440/' papers/papers.csv > changed/papers.csv
+echo luster,satin.csv,700,8 >> changed/papers.csv
 code=0
-"$PROGRAM" papers --lines 9 --tables 3 --keep tables.json -o next.json 2> err || code=$?
+"$PROGRAM" changed --lines 9 --tables 3 --keep tables.json -o next.json 2> err || code=$?
 test "$code" = 2
 grep -q 'Try --redo card' err
-"$PROGRAM" papers --lines 9 --tables 3 --keep tables.json --redo card -o next.json > report
+"$PROGRAM" changed --lines 9 --tables 3 --keep tables.json --redo card -o next.json > report
 grep -q '^Kept: gloss, satin, matte$' report
 grep -q '"papers":\["gloss","satin","luster"\]' next.json
 
 # Keeping that output, with nothing changed, writes it again.
-"$PROGRAM" papers --lines 9 --tables 3 --keep next.json -o again.json > report
+"$PROGRAM" changed --lines 9 --tables 3 --keep next.json -o again.json > report
 cmp next.json again.json
