@@ -19,7 +19,7 @@ def nearest(amount, bits):
 
 
 def stored(fitted, limit, bits):
-    """Rounds an entry as NOTES.md says."""
+    """Rounds an entry as README.md and NOTES.md say."""
     amounts = checker.storable(bits)
     entry = [max(each for each in amounts if each <= ink) for ink in fitted]
     for ink in sorted([3, 0, 1, 2], key=lambda ink: entry[ink] - fitted[ink]):
