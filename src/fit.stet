@@ -76,8 +76,10 @@ fn fitted_in_rounds(constraints: Constraints, grid: Grid, group: [Paper]) -> Col
   var best = reduced, best_excess = F64.infinity(), best_round = 0, round = 0
   var misses = group.map(paper => List<Miss?>.filled(paper.sample_count(), none))
   while round - best_round <= patience {
-    // Every round's table is within the constraints, so whichever is best is too.
+    // Every round's table is within the constraints.
     invariant reduced.grid == grid and constraints.allow_all(reduced.entries)
+
+    // So whichever is best is too.
     invariant best.grid == grid and constraints.allow_all(best.entries)
 
     round += 1

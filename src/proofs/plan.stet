@@ -80,15 +80,11 @@ proof fn group_is_its_users(plan: Plan, papers: [Paper], position: Int, group: G
   claim rules.fitted_black(plan.users_of(position, papers), bits)
     == rules.fitted_black(group.map(at => papers[at]), bits)
 
-  (users, members) = (plan.users_of(position, papers), group.map(at => papers[at]))
+  // Each paper in the group passes the filter in `users_of`.
   using = range_list(0, papers.size).filter(at => plan.table_of.get(at) == position)
   prove every at in group { range_list(0, papers.size)[at] == at and using.has(at) }
-  prove every at in group { users.has(papers[at]) and members.has(papers[at]) }
-  prove every paper in users {
-    any at in group { papers[at] == paper }
-  }
 
-  rules.same_papers_same_black(users, members, bits)
+  rules.same_papers_same_black(plan.users_of(position, papers), group.map(at => papers[at]), bits)
 }
 
 proof fn kept_tables_come_first(
@@ -107,11 +103,5 @@ proof fn kept_tables_come_first(
 
   claim every position in 0..plan.tables.size {
     plan.keeps_table(position, papers, update) == (position < kept.size)
-  }
-
-  prove if update is some(asked) {
-    every at, paper in papers {
-      if asked.keeps(paper.name) { plan.table_of[at] < kept.size }
-    }
   }
 }

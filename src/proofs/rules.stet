@@ -18,6 +18,4 @@ pub proof fn protected_prints_safely(paper: Paper, reduced: ColorTable) {
 pub proof fn same_papers_same_black(one: [Paper], other: [Paper], bits: Bits) {
   require every paper in one { other.has(paper) }, every paper in other { one.has(paper) }
   claim fitted_black(one, bits) == fitted_black(other, bits)
-
-  prove darkest_black(one) == darkest_black(other)
 }
